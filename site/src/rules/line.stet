@@ -1,0 +1,93 @@
+// Straight lines between two points, and an exact test of whether two of them meet.
+import ./point { Easting, Point, Southing, Vector }
+
+pub data Line { from: Point, to: Point }
+
+// An upright rectangle, with its edges.
+pub data Bounds { left: Easting, top: Southing, right: Easting, bottom: Southing }
+
+pub fn Line.bounds(self) -> Bounds {
+  Bounds {
+    left: min(@from.x, @to.x),
+    top: min(@from.y, @to.y),
+    right: max(@from.x, @to.x),
+    bottom: max(@from.y, @to.y),
+  }
+}
+
+pub fn Bounds.overlaps(self, other: Bounds) -> Bool {
+  @left <= other.right and other.left <= @right and @top <= other.bottom and other.top <= @bottom
+}
+
+pub fn Bounds.covers(self, other: Bounds) -> Bool {
+  @left <= other.left and other.right <= @right and @top <= other.top and other.bottom <= @bottom
+}
+
+pub fn Bounds.joined(self, other: Bounds) -> Bounds {
+  Bounds {
+    left: min(@left, other.left),
+    top: min(@top, other.top),
+    right: max(@right, other.right),
+    bottom: max(@bottom, other.bottom),
+  }
+}
+
+// This is positive on one side of the line, negative on the other, and zero in line with it.
+fn Line.side_of(self, place: Point) -> Int {
+  (@to.x - @from.x) * (place.y - @from.y) - (@to.y - @from.y) * (place.x - @from.x)
+}
+
+fn Line.has_to_one_side(self, other: Line) -> Bool {
+  (first, second) = (@side_of(other.from), @side_of(other.to))
+  (first > 0 and second > 0) or (first < 0 and second < 0)
+}
+
+// Lines that only touch count as meeting, so nothing slips through the joint between two of them.
+pub fn Line.meets(self, other: Line) -> Bool {
+  @bounds().overlaps(other.bounds())
+    and not @has_to_one_side(other)
+    and not other.has_to_one_side(self)
+}
+
+// The shortest offset from the line to a place, in meters.
+pub fn Line.offset_to(self, place: Point) -> Vector {
+  (span, offset) = (@from.to(@to), @from.to(place))
+  along = offset.dot(span) / max(span.length_squared(), 1e-9)
+  offset - span * along.clamp(0.0, 1.0)
+}
+
+// Whether the place that's `a / whole` of the way along the first line is also `b / whole` of the
+// way along the second.
+spec fn share_a_place(first: Line, second: Line, a: Int, b: Int, whole: Int) -> Bool {
+  whole > 0
+    and 0 <= a <= whole
+    and 0 <= b <= whole
+    and first.from.x * (whole - a) + first.to.x * a == second.from.x * (whole - b) + second.to.x * b
+    and first.from.y * (whole - a) + first.to.y * a == second.from.y * (whole - b) + second.to.y * b
+}
+
+// `meets` misses no crossing, even one that falls between whole millimeters.
+pub proof fn lines_that_share_a_place_meet(first: Line, second: Line, a: Int, b: Int, whole: Int) {
+  require share_a_place(first, second, a, b, whole)
+  claim first.meets(second)
+
+  mean_is_between(first.from.x, first.to.x, a, whole)
+  mean_is_between(first.from.y, first.to.y, a, whole)
+  mean_is_between(second.from.x, second.to.x, b, whole)
+  mean_is_between(second.from.y, second.to.y, b, whole)
+  is_not_to_one_side(first, second, a, b, whole)
+  is_not_to_one_side(second, first, b, a, whole)
+}
+
+proof fn mean_is_between(from: Int, to: Int, part: Int, whole: Int) {
+  require 0 <= part <= whole
+  claim min(from, to) * whole <= from * (whole - part) + to * part <= max(from, to) * whole
+}
+
+proof fn is_not_to_one_side(first: Line, second: Line, a: Int, b: Int, whole: Int) {
+  require share_a_place(first, second, a, b, whole)
+  claim not first.has_to_one_side(second)
+
+  // The shared place is on neither side, and it's a weighted mean of the second line's ends.
+  prove first.side_of(second.from) * (whole - b) + first.side_of(second.to) * b == 0
+}

@@ -1,0 +1,59 @@
+// Dry stone walls, which a sheep can neither see through nor walk through.
+import vectors { vec2 }
+import ./line { Bounds, Line }
+import ./point { Point, Vector }
+
+// A run of straight stretches. Most questions about a wall are settled by its bounds alone.
+pub type Wall { pub readonly stretches: List<Line>, bounds: Bounds }
+  claim every stretch in @stretches { @bounds.covers(stretch.bounds()) }
+
+pub fn Wall.through(corners: [Point]) -> Wall {
+  require corners.size >= 2
+  claim result.stretches.size == corners.size - 1
+  claim every k in 1..corners.size {
+    result.stretches[k - 1] == Line { from: corners[k - 1], to: corners[k] }
+  }
+
+  stretches = List.filled_by(corners.size - 1, k => Line { from: corners[k], to: corners[k + 1] })
+  var bounds = stretches[0].bounds()
+  for stretch in stretches { bounds = bounds.joined(stretch.bounds()) }
+  Wall { stretches, bounds }
+}
+
+// What it means for a wall to stand between two points. The rules of sight are stated with this.
+pub spec fn stand_between(walls: [Wall], from: Point, to: Point) -> Bool {
+  any wall in walls {
+    any stretch in wall.stretches { stretch.meets(Line { from, to }) }
+  }
+}
+
+pub fn is_clear(walls: [Wall], from: Point, to: Point) -> Bool {
+  claim result == not stand_between(walls, from, to)
+
+  way = Line { from, to }
+  bounds = way.bounds()
+  not walls.any(
+    wall => wall.bounds.overlaps(bounds) and wall.stretches.any(stretch => stretch.meets(way))
+  )
+}
+
+// Points away from the walls that are within `reach` meters. Each stretch adds up to 1.0 to it, the
+// more the nearer it is.
+pub fn push_at(walls: [Wall], place: Point, reach: F64) -> Vector {
+  around = Line {
+    from: Point.near(place.meters() - reach),
+    to: Point.near(place.meters() + reach),
+  }.bounds()
+
+  var push = vec2(0.0, 0.0)
+  for wall in walls {
+    if not wall.bounds.overlaps(around) { continue }
+    for stretch in wall.stretches {
+      if not stretch.bounds().overlaps(around) { continue }
+      offset = stretch.offset_to(place)
+      push += offset.normalize_or_zero() * max(1.0 - offset.length() / reach, 0.0)
+    }
+  }
+
+  push
+}
