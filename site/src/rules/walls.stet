@@ -40,20 +40,37 @@ pub fn is_clear(walls: [Wall], from: Point, to: Point) -> Bool {
 // Points away from the walls that are within `reach` meters. Each stretch adds up to 1.0 to it, the
 // more the nearer it is.
 pub fn push_at(walls: [Wall], place: Point, reach: F64) -> Vector {
-  around = Line {
+  var push = vec2(0.0, 0.0)
+  each_stretch_near(walls, place, reach, stretch => {
+    offset = stretch.offset_to(place)
+    push += offset.normalize_or_zero() * max(1.0 - offset.length() / reach, 0.0)
+  })
+
+  push
+}
+
+// The distance to the nearest wall in meters, or `reach` if that's less.
+pub fn clearance(walls: [Wall], place: Point, reach: F64) -> F64 {
+  var nearest = reach
+  each_stretch_near(walls, place, reach, stretch => {
+    nearest = min(nearest, stretch.offset_to(place).length())
+  })
+
+  nearest
+}
+
+// Visits every stretch that's within `reach` meters, and perhaps a few that are a little farther.
+pub fn each_stretch_near(walls: [Wall], place: Point, reach: F64, visit: fn(Line)) {
+  diagonal = Line {
     from: Point.near(place.meters() - reach),
     to: Point.near(place.meters() + reach),
-  }.bounds()
+  }
 
-  var push = vec2(0.0, 0.0)
+  around = diagonal.bounds()
   for wall in walls {
     if not wall.bounds.overlaps(around) { continue }
     for stretch in wall.stretches {
-      if not stretch.bounds().overlaps(around) { continue }
-      offset = stretch.offset_to(place)
-      push += offset.normalize_or_zero() * max(1.0 - offset.length() / reach, 0.0)
+      if stretch.bounds().overlaps(around) { visit(stretch) }
     }
   }
-
-  push
 }

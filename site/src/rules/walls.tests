@@ -32,3 +32,9 @@ test "a wall pushes outward on both sides, as far as its reach" {
   expect push_at(corner(), at(15.0, 10.5), 2.0) == vec2(0.0, 0.75)
   expect push_at(corner(), at(15.0, 13.0), 2.0) == vec2(0.0, 0.0)
 }
+
+test "a place that's exactly on a wall has no clearance" {
+  expect clearance(corner(), at(15.0, 10.0), 2.0) == 0.0
+  expect clearance(corner(), at(19.0, 11.5), 2.0) == 1.0
+  expect clearance(corner(), at(15.0, 15.0), 2.0) == 2.0
+}
