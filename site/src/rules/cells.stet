@@ -21,6 +21,16 @@ pub fn Cells.row_of(self, place: Point) -> Span { place.y / @side }
 pub fn Cells.index(self, column: Span, row: Span) -> Size { row * @columns + column }
 pub fn Cells.index_of(self, place: Point) -> Size { @index(@column_of(place), @row_of(place)) }
 
+// Visits the cell that a place is in, and those that touch it.
+pub inline fn Cells.each_around(self, place: Point, visit: fn(Size)) {
+  (middle_column, middle_row) = (@column_of(place), @row_of(place))
+  for row in max(middle_row - 1, 0)..min(middle_row + 2, @rows) {
+    for column in max(middle_column - 1, 0)..min(middle_column + 2, @columns) {
+      visit(@index(column, row))
+    }
+  }
+}
+
 pub fn Cells.middle_of(self, index: Size) -> Point {
   meters = F64(@side) / F64(millimeters_per_meter)
   at((F64(index % @columns) + 0.5) * meters, (F64(index / @columns) + 0.5) * meters)
