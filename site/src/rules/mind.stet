@@ -51,7 +51,7 @@ pub table decide(
   mother: Point?,
   threat: Threat?,
   is_frightened: Bool,
-  is_in_own_pen: Bool,
+  is_at_own_pen: Bool,
 ) -> Intent {
   some(place) | _          | _    | _    => :follow_mother(place)
   _           | some(seen) | _    | _    => :flee(seen)

@@ -12,12 +12,16 @@ const stretch_count = 18
 // The angle from the middle of a gate to either post, as seen from the middle of the pen.
 pub const gate_spread = 0.3
 
+pub fn holds(farm: Farm, place: Point) -> Bool { place.is_within(floor_radius, farm.pen) }
+
+pub fn is_at_gate(farm: Farm, place: Point) -> Bool { place.is_within(9, outside_gate(farm, 4.0)) }
+
 // The farm whose pen this place is in, or none if it's out on the hill.
 pub fn pen_at(place: Point) -> Farm? {
   // Pens don't overlap, so there's never a choice.
-  claim every farm: Farm { (result == farm) == place.is_within(floor_radius, farm.pen) }
+  claim every farm: Farm { (result == farm) == holds(farm, place) }
 
-  Farm.all.first_where(farm => place.is_within(floor_radius, farm.pen))
+  Farm.all.first_where(farm => holds(farm, place))
 }
 
 // A place on the line through a pen's gate, this many meters outside it.

@@ -1,0 +1,100 @@
+// One sheep, and what becomes of her in one tick.
+import ./body { Body }
+import ./crowd { Company }
+import ./dog { Dog }
+import ./farms { Farm }
+import ./mind { Fear, Intent, Threat, fright }
+import ./moor { Moor }
+import ./pace { ticks_per_second }
+import ./pens
+import ./point { Point }
+import ./steering
+import ./walls { stand_between }
+
+// For this long after a fright, a sheep makes for home without stopping to graze.
+const longest_unrest = 35 * ticks_per_second
+
+// `patch` is her own part of her farm's slopes. `mother` is a lamb's mother's number in the flock,
+// and is none for a ewe. `quirk` runs from 0.0 to 1.0, and makes her a little unlike the rest.
+pub data Birth { farm: Farm, patch: Point, mother: Size? = none, quirk: F64 = 0.5 }
+
+pub data Sheep {
+  birth: Birth,
+  body: Body,
+  fear: Fear = 0,
+  intent: Intent = :go_home,
+  unrest_ticks: u16 = 0,
+}
+
+pub fn Sheep.new(birth: Birth, at: Point) -> Sheep {
+  Sheep { birth, body: Body(at, if birth.mother is none { 0.95 } else { 0.6 }) }
+}
+
+pub fn Sheep.is_lamb(self) -> Bool { @birth.mother is not none }
+pub fn Sheep.is_frightened(self) -> Bool { @fear >= fright }
+pub fn Sheep.is_in_own_pen(self) -> Bool { pens.holds(@birth.farm, @body.at) }
+
+// `mother` is where a lamb's mother stands, whether or not it can see her. `seconds` is the time.
+pub fn Sheep.next(
+  self,
+  moor: Moor,
+  dog: Dog,
+  mother: Point?,
+  company: Company,
+  seconds: F64,
+) -> Sheep {
+  claim identical(result.birth, @birth)
+  claim result.body.at == @body.at or not stand_between(moor.walls, @body.at, result.body.at)
+  claim if @is_in_own_pen() and not @is_lamb() { result.is_in_own_pen() }
+
+  // With a wall in the way, she does exactly what she'd do if there were no dog.
+  claim if stand_between(moor.walls, @body.at, dog.at) {
+    identical(result, @reacting(moor, none, mother, company, seconds))
+  }
+
+  claim if result.fear > @fear or result.intent is :flee(_) {
+    not stand_between(moor.walls, @body.at, dog.at)
+  }
+
+  claim if @body.at.is_within(dog.stance.reach, dog.at)
+      and not stand_between(moor.walls, @body.at, dog.at) {
+    result.is_frightened()
+  }
+
+  claim if mother is some(place) {
+    (result.intent == :follow_mother(place)) == not stand_between(moor.walls, @body.at, place)
+  }
+
+  @reacting(moor, mind.look_for_dog(moor.walls, @body.at, dog), mother, company, seconds)
+}
+
+fn Sheep.reacting(
+  self,
+  moor: Moor,
+  threat: Threat?,
+  mother: Point?,
+  company: Company,
+  seconds: F64,
+) -> Sheep {
+  seen_mother = mind.look_for_mother(moor.walls, @body.at, mother)
+  fear = mind.next_fear(@fear, threat)
+  is_at_own_pen = @is_in_own_pen() or pens.is_at_gate(@birth.farm, @body.at)
+  var sheep = Sheep {
+    ..self,
+    fear,
+    intent: mind.decide(seen_mother, threat, fear >= fright, is_at_own_pen),
+    unrest_ticks: if fear >= fright { longest_unrest } else { max(@unrest_ticks, 1) - 1 },
+  }
+
+  sheep.walk(moor, company, seconds)
+  sheep
+}
+
+// The shepherd at each gate turns back the farm's own ewes. Lambs and strangers come and go, so no
+// lamb is ever kept from its mother.
+fn Sheep.walk(edit self, moor: Moor, company: Company, seconds: F64) {
+  wanted = steering.wanted_velocity(self, moor, company, seconds)
+  moved = @body.moved(moor.walls, wanted, steering.jostling(self, company))
+  is_turned_back = not @is_lamb() and @is_in_own_pen() and not pens.holds(@birth.farm, moved.at)
+  @body = if is_turned_back { @body.halted() } else { moved }
+}
