@@ -17,3 +17,6 @@ pub fn Moor.new() -> Moor {
 pub fn Moor.way_home(self, farm: Farm, from: Point) -> Vector {
   @homeward[Int(farm)].way_from(from) else walls.push_at(@walls, from, 3.0).normalize_or_zero()
 }
+
+// Whether a place is inside the boundary, and not hard against a wall.
+pub fn Moor.is_walkable(self, place: Point) -> Bool { @homeward[0].reach(place) }

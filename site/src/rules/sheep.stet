@@ -7,7 +7,7 @@ import ./mind { Fear, Intent, Threat, fright }
 import ./moor { Moor }
 import ./pace { ticks_per_second }
 import ./pens
-import ./point { Point }
+import ./point { Point, direction }
 import ./steering
 import ./walls { stand_between }
 
@@ -27,7 +27,8 @@ pub data Sheep {
 }
 
 pub fn Sheep.new(birth: Birth, at: Point) -> Sheep {
-  Sheep { birth, body: Body(at, if birth.mother is none { 0.95 } else { 0.6 }) }
+  body = Body(at, if birth.mother is none { 0.95 } else { 0.6 })
+  Sheep { birth, body: Body { ..body, heading: direction(birth.quirk * 700.0) } }
 }
 
 pub fn Sheep.is_lamb(self) -> Bool { @birth.mother is not none }

@@ -46,6 +46,7 @@ fn Trods.sweep(edit self, crossing: [F64], is_eastward: Bool, is_southward: Bool
     row = if is_southward { down } else { grid.rows - 1 - down }
     for across in 1..grid.columns - 1 {
       cell = grid.index(if is_eastward { across } else { grid.columns - 1 - across }, row)
+      if crossing[cell] == impassable { continue }
       @effort[cell] = min(@effort[cell], @effort_through_neighbors(cell, crossing[cell]))
     }
   }
@@ -60,10 +61,12 @@ fn Trods.effort_through_neighbors(self, cell: Size, crossing: F64) -> F64 {
   (sideways + upright + (2.0 * crossing * crossing - gap * gap).sqrt()) / 2.0
 }
 
+pub fn Trods.reach(self, place: Point) -> Bool { @effort[grid.index_of(place)] < impassable }
+
 // Which way to walk from here. There's no answer at the goal, or hard against a wall.
 pub fn Trods.way_from(self, place: Point) -> Vector? {
+  if not @reach(place) { return none }
   cell = grid.index_of(place)
-  if @effort[cell] >= impassable { return none }
   vec2(@fall_along(cell, 1), @fall_along(cell, grid.columns)).normalize()
 }
 

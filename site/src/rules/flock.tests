@@ -1,0 +1,91 @@
+import vectors { vec2 }
+import ./dawn
+import ./layout
+import ./pace { tick_seconds, ticks_per_second }
+import ./pens
+import ./point { at, direction }
+import ./steering { slope_radius }
+
+// A hundred ewes of all five farms, evenly mixed in a square that's 27 meters across.
+fn mixed_drove() -> Flock {
+  var flock = Flock()
+  for k in 0..100 {
+    farm = Farm.all[(k + k / 10 * 2) % 5]
+    flock.add_ewe(
+      farm,
+      farm.summit,
+      at(236.0 + F64(k % 10) * 3.0, 66.0 + F64(k / 10) * 3.0),
+      F64(k) / 100.0,
+    )
+  }
+
+  flock
+}
+
+fn leave_alone(edit flock: Flock, moor: Moor, seconds: u16) {
+  for tick in 0..Int(seconds) * ticks_per_second {
+    flock.step(moor, Dog(at(0.0, 0.0)), F64(tick) * tick_seconds)
+  }
+}
+
+// The dog runs rings round the drove for six seconds.
+fn circle(edit flock: Flock, moor: Moor) {
+  var dog = Dog(at(274.0, 80.0))
+  for tick in 0..6 * ticks_per_second {
+    dog.step(Point.near(vec2(250.0, 80.0) + direction(F64(tick) * 0.11) * 28.0))
+    flock.step(moor, dog, F64(tick) * tick_seconds)
+  }
+}
+
+// The mean distance between two sheep, over the pairs that count.
+fn mean_gap(flock: Flock, counts: fn(Farm, Farm) -> Bool) -> F64 {
+  var gaps = List<F64>()
+  for one in flock.sheep {
+    for other in flock.sheep {
+      if counts(one.birth.farm, other.birth.farm) {
+        gaps.push(one.body.at.to(other.body.at).length())
+      }
+    }
+  }
+
+  gaps.sum() / F64(gaps.size)
+}
+
+test "frightened sheep crowd together" {
+  var flock = mixed_drove()
+  at_ease = mean_gap(flock, (_, _) => true)
+  circle(edit flock, Moor())
+  expect flock.sheep.all(one => one.is_frightened())
+  expect mean_gap(flock, (_, _) => true) < at_ease * 0.6
+}
+
+test "when the pressure is eased, a mixed bunch sorts itself by farm" {
+  var flock = mixed_drove()
+  moor = Moor()
+  circle(edit flock, moor)
+  expect mean_gap(flock, (a, b) => a != b) < mean_gap(flock, (a, b) => a == b) * 1.2
+  leave_alone(edit flock, moor, 20)
+  expect mean_gap(flock, (a, b) => a != b) > mean_gap(flock, (a, b) => a == b) * 4.0
+}
+
+test "sheep who are left alone all day end it on their own slopes, or in their own pen" {
+  set_time_limit(120s)
+  moor = Moor()
+  var flock = dawn.scatter(moor, 1, 12)
+  leave_alone(edit flock, moor, 720)
+  for one in flock.sheep {
+    expect one.body.at.is_within(slope_radius + 3, one.birth.farm.summit) or one.is_in_own_pen()
+  }
+}
+
+test "at dawn each farm has 400 ewes and 100 lambs, and all are out on the hill" {
+  moor = Moor()
+  flock = dawn.scatter(moor, each(1..=3))
+  for farm in Farm.all {
+    own = flock.sheep.filter(one => one.birth.farm == farm)
+    expect (own.size, own.count(one => one.is_lamb())) == (500, 100)
+  }
+
+  expect flock.sheep.all(one => pens.pen_at(one.body.at) is none)
+  expect flock.sheep.all(one => walls.is_clear(layout.boundary(), one.body.at, at(200.0, 112.0)))
+}
