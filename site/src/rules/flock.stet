@@ -35,6 +35,9 @@ pub fn Flock.step(edit self, moor: Moor, dog: Dog, seconds: F64) {
   // No sheep appears, goes missing or changes her farm.
   claim @sheep.size == old @sheep.size
   claim every k, was in old @sheep { identical(@sheep[k].birth, was.birth) }
+  claim every farm: Farm {
+    @sheep.count(one => one.birth.farm == farm) == (old @sheep).count(one => one.birth.farm == farm)
+  }
 
   // None passes through a wall, and no ewe leaves her own pen.
   claim every k, was in old @sheep {

@@ -1,0 +1,48 @@
+// One day's gather: the moor, the flock, the dog and the time.
+import ./dawn
+import ./dog { Dog }
+import ./flock { Flock }
+import ./moor { Moor }
+import ./pace { tick_seconds, ticks_per_second }
+import ./point { Point, at }
+import ./tally { Count }
+
+pub type Hour = Int where 0 <= it < 24
+
+pub const sunrise: Hour = 7
+pub const sunset: Hour = 19
+
+// A minute passes on the moor for each second of play.
+const ticks_per_hour = 60 * ticks_per_second
+
+pub const dog_start = at(200.0, 116.0)
+
+// `ticks` are counted from midnight.
+pub type Day {
+  pub readonly moor: Moor,
+  pub readonly flock: Flock,
+  pub readonly dog: Dog,
+  pub readonly ticks: Size,
+}
+
+pub fn Day.new(seed: Int, from_hour: Hour = sunrise, ewes_each: Size = dawn.ewes_per_farm) -> Day {
+  moor = Moor()
+  flock = dawn.scatter(moor, seed, ewes_each)
+  Day { moor, flock, dog: Dog(dog_start), ticks: from_hour * ticks_per_hour }
+}
+
+// Moves everything on by one tick, with the dog heading for `goal`.
+pub fn Day.step(edit self, goal: Point) {
+  @ticks += 1
+  @dog.step(goal)
+  @flock.step(@moor, @dog, @seconds())
+}
+
+pub fn Day.bark(edit self) { @dog.bark() }
+
+pub fn Day.seconds(self) -> F64 { F64(@ticks) * tick_seconds }
+
+// The time on the moor, in minutes since midnight.
+pub fn Day.minutes(self) -> Size { @ticks / ticks_per_second }
+
+pub fn Day.counts(self) -> List<Count> { tally.count_all(@flock.sheep) }
