@@ -16,7 +16,7 @@ pub fn from_beck(place: Vec2) -> F32 {
 
 // How thickly the heather grows, from 0.0 on open grass to 1.0. The beck's banks have none.
 pub fn heather(place: Vec2) -> F32 {
-  smoothstep(0.36, 0.56, rough_noise(place * 0.022)) * smoothstep(3, 26, from_beck(place))
+  smoothstep(0.28, 0.64, rough_noise(place * 0.022)) * smoothstep(3, 26, from_beck(place))
 }
 
 // Noise at three scales, from 0.0 to 1.0. Each is turned, to hide the grid that it's built on.

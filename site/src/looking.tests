@@ -1,0 +1,35 @@
+// Helpers for the tests that open the page with a GPU and look at its picture.
+import test_tabs { BrowserTab, TestColor, css, open_blank_tab, wait }
+import vectors { vec2 }
+import ./rules/point { Point, Vector }
+
+// A GPU that's drawn in software is slow, so the page has few frames, and draws only for `look`.
+pub fn open_moor(address: Str = "/") -> BrowserTab {
+  tab = open_blank_tab()
+  tab.add_gpu()
+  tab.resize(1000, 640)
+  tab.set_frame_rate(5)
+  tab.visit(address)
+  look(tab)
+  tab
+}
+
+pub fn look(tab: BrowserTab) {
+  tab.set_gpu_drawing(true)
+  wait(400ms)
+  tab.set_gpu_drawing(false)
+}
+
+// Where a place should be on a canvas that shows the whole moor.
+pub fn pixel_of(tab: BrowserTab, place: Point) -> Vector {
+  box = tab.bounding_box(css("canvas"))
+  scale = min(box.width / 400.0, box.height / 224.0)
+  vec2(box.width, box.height) / 2.0 + (place.meters() - vec2(200.0, 112.0)) * scale
+}
+
+pub fn color_of(tab: BrowserTab, place: Point) -> TestColor {
+  pixel = pixel_of(tab, place)
+  tab.color_at(css("canvas"), pixel.x, pixel.y)
+}
+
+pub fn brightness(color: TestColor) -> Int { (color.r + color.g + color.b) / 3 }
