@@ -1,5 +1,5 @@
 import test_tabs { open_tab, role }
-import ./looking { color_of, open_moor }
+import ./looking { brightness, color_of, open_moor }
 import ./rules/land
 import ./rules/point { at }
 
@@ -18,4 +18,13 @@ test "the ground has a beck, grassy banks and heather" {
   expect bank.g > bank.r and bank.g > bank.b + 25
   heather = color_of(tab, at(108.0, 166.0))
   expect heather.r > heather.g + 10 and heather.b > heather.g
+}
+
+test "a wall is drawn where it stands, with its morning shadow to the west" {
+  set_time_limit(120s)
+  tab = open_moor()
+  (west, wall, east) =
+    (color_of(tab, at(284.0, 72.0)), color_of(tab, at(286.0, 72.0)), color_of(tab, at(288.0, 72.0)))
+  expect wall.b > east.b + 10
+  expect brightness(west) < brightness(east) - 8
 }

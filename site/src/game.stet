@@ -49,7 +49,7 @@ task play {
 
 fn play_while_gpu_lasts(edit today: Day, canvas: HTMLCanvasElement) {
   first_gpu = @gpu_state
-  picture = Scene()
+  picture = Scene(today)
   var last_frame = await Window.next_frame(), unspent = 0.0
   while @gpu_state == first_gpu {
     graphics.resize_to_display(canvas)

@@ -1,5 +1,5 @@
 // The ground: grass, heather, bracken, rock and the beck.
-import graphics { Fragment, RenderPass }
+import graphics { Fragment, RenderPass, Texture }
 import shading { Rgb, Rgba, Vec2, noise, smoothstep, srgb, vec2 }
 import ../rules/land
 import ./light { Light }
@@ -19,12 +19,13 @@ const deep_water = srgb(0x28506c)
 // `rise` is the slope of the plants themselves, which adds to the slope of the hill.
 data Surface { color: Rgb, rise: Vec2 }
 
-pub fn draw(edit pass: RenderPass, maps: Terrain, light: Light) {
+pub fn draw(edit pass: RenderPass, maps: Terrain, shadows: Texture, light: Light) {
   pass.fill(pixel => {
     place = pixel.position_2d()
     relief = maps.relief.sample(terrain.uv_of(place))
     surface = plants_at(pixel, maps, light).under_beck(place, relief.a, light)
-    surface.color * light.on(place, relief.rg() + surface.rise)
+    shade = shadows.sample(pixel.uv).r
+    surface.color * light.on(place, relief.rg() + surface.rise, shade * 0.9) * (1 - shade * 0.25)
   })
 }
 
