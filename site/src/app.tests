@@ -1,7 +1,10 @@
-import test_tabs { open_tab, role }
-import ./looking { brightness, color_of, open_moor }
+import test_tabs { open_tab, role, wait }
+import ./looking { brightness, color_of, dye_of, look, open_moor }
+import ./rules/day { Day, dog_start }
+import ./rules/farms { Farm }
 import ./rules/land
-import ./rules/point { at }
+import ./rules/point { Point, at }
+import ./rules/sheep { Sheep }
 
 with test_tabs
 
@@ -27,4 +30,29 @@ test "a wall is drawn where it stands, with its morning shadow to the west" {
     (color_of(tab, at(284.0, 72.0)), color_of(tab, at(286.0, 72.0)), color_of(tab, at(288.0, 72.0)))
   expect wall.b > east.b + 10
   expect brightness(west) < brightness(east) - 8
+}
+
+// A sheep who has walked a way since dawn, and is now standing still.
+fn resting(today: Day, farm: Farm, is_lamb: Bool) -> Sheep {
+  found = today.flock.sheep.filter(
+    one => one.birth.farm == farm and one.is_lamb() == is_lamb and one.body.walked > 5.0
+  )
+  found.min_by(one => one.body.velocity.length()) else panic("no sheep has walked")
+}
+
+test "each farm's ewes and lambs are drawn in its dye, where they've walked to" {
+  set_time_limit(180s)
+  tab = open_moor()
+  wait(12s)
+  look(tab)
+
+  // The page's first day is this one.
+  var today = Day(1)
+  for _ in 0..250 { today.step(dog_start) }
+  for farm in Farm.all {
+    for is_lamb in [false, true] {
+      body = resting(today, farm, is_lamb).body
+      expect dye_of(color_of(tab, Point.near(body.at.meters() - body.heading * 0.2))) == farm
+    }
+  }
 }

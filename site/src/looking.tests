@@ -1,6 +1,7 @@
 // Helpers for the tests that open the page with a GPU and look at its picture.
 import test_tabs { BrowserTab, TestColor, css, open_blank_tab, wait }
 import vectors { vec2 }
+import ./rules/farms { Farm }
 import ./rules/point { Point, Vector }
 
 // A GPU that's drawn in software is slow, so the page has few frames, and draws only for `look`.
@@ -33,3 +34,13 @@ pub fn color_of(tab: BrowserTab, place: Point) -> TestColor {
 }
 
 pub fn brightness(color: TestColor) -> Int { (color.r + color.g + color.b) / 3 }
+
+// The farm whose dye a color is, if it's stronger than any that the ground has.
+pub fn dye_of(color: TestColor) -> Farm? {
+  (r, g, b) = (color.r, color.g, color.b)
+  if min(r, b) > g + 30 and b > 150 { return :purple }
+  if min(r, g) > b + 45 and g > 150 { return :yellow }
+  if r > max(g, b) + 45 and r > 160 { return :red }
+  if b > max(r, g) + 45 { return :blue }
+  if g > r + 35 and g > b { :green } else { none }
+}

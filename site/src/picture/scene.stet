@@ -5,6 +5,7 @@ import graphics { Frame }
 import shading { Camera2d, black, transparent }
 import ../rules/day { Day }
 import ../rules/pace { tick_seconds }
+import ./fleeces { Fleece }
 import ./ground
 import ./light { Light }
 import ./shadows { Caster }
@@ -29,15 +30,24 @@ pub fn Scene.draw(self, canvas: HTMLCanvasElement, view: Camera2d, day: Day, pro
   var frame = Frame(canvas)
   sky = Sky.at(F32(day.seconds() + progress * tick_seconds))
   light = Light(edit frame, sky, view, @terrain)
-  shade = frame.render_to_texture(frame.width, frame.height, transparent, format: :r8, (edit pass) => {
-    pass.camera = view
-    shadows.draw(edit pass, @fixed_casters, light)
-  })
+  flock = day.flock.sheep.map(sheep => Fleece.of(sheep, progress, sky.time))
+  shade = frame.render_to_texture(
+    frame.width,
+    frame.height,
+    transparent,
+    format: :r8,
+    (edit pass) => {
+      pass.camera = view
+      shadows.draw(edit pass, @fixed_casters, light)
+      shadows.draw(edit pass, gpu.Buffer.of(flock.map(sheep => sheep.caster())), light)
+    },
+  )
 
   frame.render_to_screen(black, (edit pass) => {
     pass.camera = view
     ground.draw(edit pass, @terrain, shade, light)
     stones.draw(edit pass, @stonework, light)
+    fleeces.draw(edit pass, gpu.Buffer.of(flock), light)
     pass.fill_with_alpha(:alpha, pixel => sky.haze().with_alpha(light.mist(pixel.position_2d())))
   })
 }

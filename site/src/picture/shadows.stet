@@ -14,10 +14,15 @@ pub fn draw(edit pass: RenderPass, casters: gpu.Buffer<Caster>, light: Light) {
   pass.draw_quads(
     casters,
     :max,
-    post => Quad.stroke(post.at + sky.shadow_of(post.bottom), post.at + sky.shadow_of(post.top), post.radius + blur),
+    post => Quad.stroke(
+      post.at + sky.shadow_of(post.bottom),
+      post.at + sky.shadow_of(post.top),
+      post.radius + blur,
+    ),
     (pixel, post) => {
       offset = pixel.position_2d() - post.at
-      outside = shapes.stroke(offset, sky.shadow_of(post.bottom), sky.shadow_of(post.top), post.radius)
+      outside =
+        shapes.stroke(offset, sky.shadow_of(post.bottom), sky.shadow_of(post.top), post.radius)
       gray(smoothstep(blur, -blur, outside)).opaque()
     },
   )

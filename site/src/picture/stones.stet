@@ -20,7 +20,9 @@ pub fn of_walls(walls: [Wall]) -> List<Stone> {
   for wall in walls {
     // Two rows of large stones make the faces, and a row of thin ones is set on edge along the top.
     for stretch in wall.stretches {
-      for aside in [-0.45, 0.45] { lay_row(edit stones, stretch, F32(aside), vec2(0.65, 0.5), 0.9) }
+      for aside in [-0.45, 0.45] {
+        lay_row(edit stones, stretch, F32(aside), vec2(0.65, 0.5), 0.9)
+      }
     }
 
     for stretch in wall.stretches { lay_row(edit stones, stretch, 0, vec2(0.42, 0.55), 1.7) }
@@ -36,7 +38,9 @@ fn lay_row(edit stones: List<Stone>, stretch: Line, aside: F32, size: Vec2, heig
   for k in 0..count {
     seed = stones.size * 4
     stones.push(Stone {
-      at: start + span * ((F32(k) + 0.5) / F32(count)) + along.perpendicular() * (aside + random(seed) * 0.24 - 0.12),
+      at: start
+        + span * ((F32(k) + 0.5) / F32(count))
+        + along.perpendicular() * (aside + random(seed) * 0.24 - 0.12),
       heading: along.rotate(direction(random(seed + 1) * 0.5 - 0.25)),
       size: size * (0.85 + random(seed + 2) * 0.35),
       height,
@@ -59,9 +63,11 @@ pub fn draw(edit pass: RenderPass, stones: gpu.Buffer<Stone>, light: Light) {
 // A stone is a rectangle with round corners and a flat top. Low ones are in the shade of the rest.
 fn Stone.color_at(self, place: Vec2, light: Light) -> Rgba {
   corner = @size.y * 0.6
-  outside = (shapes.facing(place - @at, @heading).abs() - @size + corner).max(Vec2.zero()).length() - corner
+  outside =
+    (shapes.facing(place - @at, @heading).abs() - @size + corner).max(Vec2.zero()).length() - corner
   edge = smoothstep(-corner, 0, outside)
   color = slate.mix(limestone, @tone).mix(lichen, smoothstep(0.6, 0.85, noise(place * 2.7)) * 0.6)
-  lit = light.on(place, (@at - place).normalize_or_zero() * edge) * (min(0.4 + @height * 0.35, 1) - edge * 0.25)
+  lit = light.on(place, (@at - place).normalize_or_zero() * edge)
+    * (min(0.4 + @height * 0.35, 1) - edge * 0.25)
   (color * lit).with_alpha(light.coverage(outside))
 }
