@@ -1,14 +1,10 @@
 // The page.
-import browser
 import ./game
+import ./stage { Stage }
 
 view Page() {
   <main>
-    <canvas
-      role="img"
-      aria-label="A moor, seen from above."
-      on.mount={game.show_on(element)}
-    ></canvas>
+    <Stage/>
     if game.gpu_state == :missing {
       <p role="alert">"This page needs a browser that has WebGPU."</p>
     }

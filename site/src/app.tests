@@ -1,5 +1,5 @@
 import test_tabs { open_tab, role, wait }
-import ./looking { brightness, color_of, dye_of, look, open_moor }
+import ./looking { brightness, color_of, dye_of, look, open_moor, send_dog, shows_dog }
 import ./rules/day { Day, dog_start }
 import ./rules/farms { Farm }
 import ./rules/land
@@ -55,4 +55,32 @@ test "each farm's ewes and lambs are drawn in its dye, where they've walked to" 
       expect dye_of(color_of(tab, Point.near(body.at.meters() - body.heading * 0.2))) == farm
     }
   }
+}
+
+test "the dog runs to the pointer" {
+  set_time_limit(120s)
+  tab = open_moor()
+  goal = at(230.0, 30.0)
+  expect shows_dog(tab, dog_start) and not shows_dog(tab, goal)
+  send_dog(tab, goal)
+  wait(3s)
+  look(tab)
+  expect shows_dog(tab, goal) and not shows_dog(tab, dog_start)
+}
+
+test "a bark lights the ground from which the dog is seen, but not behind a wall" {
+  set_time_limit(120s)
+  tab = open_moor()
+  send_dog(tab, at(215.0, 14.0))
+  wait(5s)
+  look(tab)
+
+  // Both are too far off for any dog but a barking one, and the second is beyond the boundary.
+  (in_sight, hidden) = (at(262.0, 14.0), at(260.0, 0.5))
+  (sight_before, hidden_before) = (color_of(tab, in_sight), color_of(tab, hidden))
+  tab.pointer_down()
+  tab.pointer_up()
+  look(tab)
+  expect brightness(color_of(tab, in_sight)) > brightness(sight_before) + 5
+  expect (brightness(color_of(tab, hidden)) - brightness(hidden_before)).abs() <= 2
 }

@@ -5,8 +5,9 @@ import graphics
 import vectors { vec2 }
 import ./camera { Camera }
 import ./picture/scene { Scene }
-import ./rules/day { Day, dog_start }
+import ./rules/day { Day }
 import ./rules/pace { tick_seconds }
+import ./rules/point { Point, Vector }
 
 // A hidden tab gets no frames, so the time that one frame can make up for is limited.
 const longest_frame_seconds = 0.25
@@ -18,7 +19,14 @@ pub var gpu_state = GpuState.sought
 var screen: HTMLCanvasElement? = none
 var lens = Camera()
 
+// The pixel that the dog has been sent to.
+var aim: Vector? = none
+var wants_bark = false
+
 pub fn show_on(canvas: HTMLCanvasElement) { @screen = canvas }
+
+pub fn send_dog(pixel: Vector) { @aim = pixel }
+pub fn bark() { @wants_bark = true }
 
 // A browser may take its GPU away, as after a long sleep, and then have none for a while.
 task find_gpu {
@@ -49,13 +57,15 @@ task play {
 
 fn play_while_gpu_lasts(edit today: Day, canvas: HTMLCanvasElement) {
   first_gpu = @gpu_state
-  picture = Scene(today)
+  var picture = Scene(today)
   var last_frame = await Window.next_frame(), unspent = 0.0
   while @gpu_state == first_gpu {
     graphics.resize_to_display(canvas)
     @lens.resize(vec2(F64(canvas.client_width), F64(canvas.client_height)))
+    if replace(edit @wants_bark, false) { today.bark() }
+    goal = @aim.map(pixel => Point.near(@lens.place_at(pixel))) else today.dog.at
     while unspent >= tick_seconds {
-      today.step(dog_start)
+      today.step(goal)
       unspent -= tick_seconds
     }
 

@@ -44,3 +44,11 @@ pub fn dye_of(color: TestColor) -> Farm? {
   if b > max(r, g) + 45 { return :blue }
   if g > r + 35 and g > b { :green } else { none }
 }
+
+pub fn send_dog(tab: BrowserTab, place: Point) {
+  pixel = pixel_of(tab, place)
+  tab.point_at(css("canvas"), pixel.x, pixel.y)
+}
+
+// Nothing else is as black as the dog's back.
+pub fn shows_dog(tab: BrowserTab, place: Point) -> Bool { brightness(color_of(tab, place)) < 42 }

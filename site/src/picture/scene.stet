@@ -1,20 +1,29 @@
 // Draws a day on the moor, from the ground upward.
 import browser
 import gpu
-import graphics { Frame }
+import graphics { Frame, Texture }
 import shading { Camera2d, black, transparent }
 import ../rules/day { Day }
 import ../rules/pace { tick_seconds }
+import ./collie { Collie }
 import ./fleeces { Fleece }
 import ./ground
 import ./light { Light }
+import ./presence { Presence }
 import ./shadows { Caster }
 import ./sky { Sky }
 import ./stones { Stone }
 import ./terrain { Terrain }
 
-// All that's kept on the GPU. It can be made again from a Day, so losing the GPU loses nothing.
-pub type Scene { terrain: Terrain, stonework: gpu.Buffer<Stone>, fixed_casters: gpu.Buffer<Caster> }
+// What's kept from frame to frame. It can all be made again from a Day, so losing the GPU loses
+// nothing. `time` is that of the last frame.
+pub type Scene {
+  terrain: Terrain,
+  stonework: gpu.Buffer<Stone>,
+  fixed_casters: gpu.Buffer<Caster>,
+  presence: Presence = Presence {},
+  time: F32 = 0,
+}
 
 pub fn Scene.new(day: Day) -> Scene {
   stonework = stones.of_walls(day.moor.walls)
@@ -26,28 +35,31 @@ pub fn Scene.new(day: Day) -> Scene {
 }
 
 // Frames come more often than ticks. `progress` runs from 0.0 at one tick to 1.0 at the next.
-pub fn Scene.draw(self, canvas: HTMLCanvasElement, view: Camera2d, day: Day, progress: F64) {
-  var frame = Frame(canvas)
+pub fn Scene.draw(edit self, canvas: HTMLCanvasElement, view: Camera2d, day: Day, progress: F64) {
   sky = Sky.at(F32(day.seconds() + progress * tick_seconds))
+  seconds = max(sky.time - replace(edit @time, sky.time), 0)
+  @presence.follow(day.dog, progress, seconds)
+
+  var frame = Frame(canvas)
   light = Light(edit frame, sky, view, @terrain)
   flock = day.flock.sheep.map(sheep => Fleece.of(sheep, progress, sky.time))
-  shade = frame.render_to_texture(
-    frame.width,
-    frame.height,
-    transparent,
-    format: :r8,
-    (edit pass) => {
-      pass.camera = view
-      shadows.draw(edit pass, @fixed_casters, light)
-      shadows.draw(edit pass, gpu.Buffer.of(flock.map(sheep => sheep.caster())), light)
-    },
-  )
-
+  dog = Collie.of(day.dog, day.moor.walls, progress, light)
+  shade = @draw_shadows(edit frame, flock.map(sheep => sheep.caster()) + dog.casters(), light)
   frame.render_to_screen(black, (edit pass) => {
     pass.camera = view
     ground.draw(edit pass, @terrain, shade, light)
+    @presence.draw(edit pass, day.moor.walls, light)
     stones.draw(edit pass, @stonework, light)
     fleeces.draw(edit pass, gpu.Buffer.of(flock), light)
+    dog.draw(edit pass, light)
     pass.fill_with_alpha(:alpha, pixel => sky.haze().with_alpha(light.mist(pixel.position_2d())))
+  })
+}
+
+fn Scene.draw_shadows(self, edit frame: Frame, moving: List<Caster>, light: Light) -> Texture {
+  frame.render_to_texture(frame.width, frame.height, transparent, format: :r8, (edit pass) => {
+    pass.camera = light.view
+    shadows.draw(edit pass, @fixed_casters, light)
+    shadows.draw(edit pass, gpu.Buffer.of(moving), light)
   })
 }

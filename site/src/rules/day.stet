@@ -15,7 +15,7 @@ pub const sunset: Hour = 19
 // A minute passes on the moor for each second of play.
 const ticks_per_hour = 60 * ticks_per_second
 
-pub const dog_start = at(200.0, 116.0)
+pub const dog_start = at(187.0, 108.0)
 
 // `ticks` are counted from midnight.
 pub type Day {
