@@ -1,5 +1,5 @@
-import test_tabs { open_tab, role, wait }
-import ./looking { brightness, color_of, dye_of, look, open_moor, send_dog, shows_dog }
+import test_tabs { css, open_tab, role, wait }
+import ./looking { brightness, color_of, dye_of, look, open_moor, pixel_of, send_dog, shows_dog }
 import ./rules/day { Day, dog_start }
 import ./rules/farms { Farm }
 import ./rules/land
@@ -83,4 +83,31 @@ test "a bark lights the ground from which the dog is seen, but not behind a wall
   look(tab)
   expect brightness(color_of(tab, in_sight)) > brightness(sight_before) + 5
   expect (brightness(color_of(tab, hidden)) - brightness(hidden_before)).abs() <= 2
+}
+
+test "zooming in enlarges the dog where he lies, and he still runs to the pointer" {
+  set_time_limit(120s)
+  tab = open_moor()
+  beside = at(187.0, 110.5)
+  expect not shows_dog(tab, beside)
+  for _ in 0..3 { tab.click("Zoom in") }
+  look(tab)
+  expect shows_dog(tab, beside)
+
+  send_dog(tab, at(240.0, 100.0))
+  wait(2s)
+  look(tab)
+  expect shows_dog(tab, at(240.0, 100.0)) and not shows_dog(tab, beside)
+}
+
+test "the wheel and a pinch both zoom" {
+  tab = open_tab("/")
+  expect tab.is_disabled("Zoom out")
+  tab.scroll_by(css("canvas"), 0.0, -100.0)
+  expect tab.is_enabled("Zoom out")
+
+  tab.finger_down(css("canvas"), 100.0, 100.0)
+  tab.finger_down(css("canvas"), 380.0, 100.0, finger: 2)
+  tab.finger_move(css("canvas"), 120.0, 100.0, finger: 2)
+  expect tab.is_disabled("Zoom out")
 }

@@ -1,23 +1,70 @@
-// Which part of the moor the canvas shows.
+// Which part of the moor the canvas shows. Places are in meters, and pixels are the page's.
 import shading { Camera2d }
 import vectors { vec2 }
+import extra/gestures { Motion }
+import extra/zoomable/zoom { Extent, Zoom }
 import ./rules/point { Vector, moor_height, moor_width }
 
 const moor_size: Vector = vec2(F64(moor_width), F64(moor_height))
+const most_pixels_per_meter = 20.0
 
-// `frame` is the canvas's size, in the page's pixels.
-pub type Camera { frame: Vector = moor_size }
+// `frame` is the canvas's size.
+pub type Camera { frame: Vector, zoom: Zoom }
 
-pub fn Camera.new() -> Camera { Camera {} }
+// A wide frame starts with the whole moor. In a tall one, such as a phone's, that would be a thin
+// strip, so the moor fills its height.
+pub fn Camera.new(frame: Vector = moor_size) -> Camera {
+  var camera = Camera { frame: moor_size, zoom: Zoom() }
+  camera.resize(frame)
+  if frame.y > frame.x { camera.zoom_by(frame.y / camera.down().picture) }
+  camera
+}
 
-pub fn Camera.resize(edit self, frame: Vector) { @frame = frame.max(vec2(1.0, 1.0)) }
+pub fn Camera.resize(edit self, frame: Vector) {
+  @frame = frame.max(vec2(2.0, 2.0))
+  @zoom_by(1.0)
+}
 
-// The place that's drawn at a pixel, in meters.
+pub fn Camera.follow(edit self, motion: Motion) {
+  @zoom.follow(motion, @across(), @down(), @most_scale())
+}
+
+pub fn Camera.zoom_by(edit self, scale: F64) {
+  @follow(Motion { x: @frame.x / 2.0, y: @frame.y / 2.0, scale })
+}
+
+pub fn Camera.can_zoom_in(self) -> Bool { @zoom.scale < @most_scale() }
+pub fn Camera.can_zoom_out(self) -> Bool { @zoom.scale > 1.0 }
+
+// Slides part of the way toward having a place in the middle half of the frame.
+pub fn Camera.keep_in_view(edit self, place: Vector, seconds: F64) {
+  pixel = @pixel_of(place)
+  slide = (pixel.max(@frame * 0.25).min(@frame * 0.75) - pixel) * min(seconds * 3.0, 1.0)
+  @follow(Motion { x: pixel.x, y: pixel.y, dx: slide.x, dy: slide.y })
+}
+
 pub fn Camera.place_at(self, pixel: Vector) -> Vector {
-  moor_size / 2.0 + (pixel - @frame / 2.0) / min(@frame.x / moor_size.x, @frame.y / moor_size.y)
+  moor_size * vec2(
+    zoom.point_at(pixel.x, @zoom.x, @zoom.scale, @across()),
+    zoom.point_at(pixel.y, @zoom.y, @zoom.scale, @down()),
+  )
+}
+
+pub fn Camera.pixel_of(self, place: Vector) -> Vector {
+  vec2(
+    zoom.drawn_at(place.x / moor_size.x, @zoom.x, @zoom.scale, @across()),
+    zoom.drawn_at(place.y / moor_size.y, @zoom.y, @zoom.scale, @down()),
+  )
 }
 
 pub fn Camera.view(self) -> Camera2d {
   top_left = @place_at(vec2(0.0, 0.0))
   Camera2d { top_left: top_left.to_f32(), size: (@place_at(@frame) - top_left).to_f32() }
 }
+
+// The pixels to a meter at which the whole moor just fits.
+fn Camera.fit(self) -> F64 { min(@frame.x / moor_size.x, @frame.y / moor_size.y) }
+
+fn Camera.most_scale(self) -> F64 { max(most_pixels_per_meter / @fit(), 1.0) }
+fn Camera.across(self) -> Extent { Extent(@frame.x, moor_size.x * @fit()) }
+fn Camera.down(self) -> Extent { Extent(@frame.y, moor_size.y * @fit()) }

@@ -11,13 +11,14 @@ pub fn open_moor(address: Str = "/") -> BrowserTab {
   tab.resize(1000, 640)
   tab.set_frame_rate(5)
   tab.visit(address)
+  wait(400ms)
   look(tab)
   tab
 }
 
 pub fn look(tab: BrowserTab) {
   tab.set_gpu_drawing(true)
-  wait(400ms)
+  wait(200ms)
   tab.set_gpu_drawing(false)
 }
 
