@@ -1,10 +1,13 @@
-import test_tabs { css, open_tab, role, wait }
-import ./looking { brightness, color_of, dye_of, look, open_moor, pixel_of, send_dog, shows_dog }
+import test_tabs { TestColor, css, open_tab, role, wait }
+import ./looking {
+  brightness, color_of, play_both, twin_day, dye_of, look, open_moor, pixel_of, send_dog, shows_dog,
+}
 import ./rules/day { Day, dog_start }
 import ./rules/farms { Farm }
 import ./rules/land
 import ./rules/point { Point, at }
 import ./rules/sheep { Sheep }
+import ./rules/tracks
 
 with test_tabs
 
@@ -32,26 +35,29 @@ test "a wall is drawn where it stands, with its morning shadow to the west" {
   expect brightness(west) < brightness(east) - 8
 }
 
-// A sheep who has walked a way since dawn, and is now standing still.
+// A sheep who has walked a way since dawn, and is now standing still with no stranger to hide her.
 fn resting(today: Day, farm: Farm, is_lamb: Bool) -> Sheep {
   found = today.flock.sheep.filter(
     one => one.birth.farm == farm and one.is_lamb() == is_lamb and one.body.walked > 5.0
   )
-  found.min_by(one => one.body.velocity.length()) else panic("no sheep has walked")
+  found
+      .filter(
+        one => not today.flock.sheep.any(
+          other => other.birth.farm != farm and other.body.at.is_within(3, one.body.at)
+        )
+      )
+      .min_by(one => one.body.velocity.length())
+    else panic("no sheep has walked")
 }
 
 test "each farm's ewes and lambs are drawn in its dye, where they've walked to" {
   set_time_limit(180s)
   tab = open_moor()
-  wait(12s)
-  look(tab)
-
-  // The page's first day is this one.
-  var today = Day(1)
-  for _ in 0..250 { today.step(dog_start) }
+  var twin = twin_day()
+  play_both(tab, edit twin, at(188.0, 108.0), 12)
   for farm in Farm.all {
     for is_lamb in [false, true] {
-      body = resting(today, farm, is_lamb).body
+      body = resting(twin, farm, is_lamb).body
       expect dye_of(color_of(tab, Point.near(body.at.meters() - body.heading * 0.2))) == farm
     }
   }
@@ -110,4 +116,35 @@ test "the wheel and a pinch both zoom" {
   tab.finger_down(css("canvas"), 380.0, 100.0, finger: 2)
   tab.finger_move(css("canvas"), 120.0, 100.0, finger: 2)
   expect tab.is_disabled("Zoom out")
+}
+
+// The heather that the twin's sheep have cut deeply, and have since left.
+fn worn_heather(twin: Day) -> List<Point> {
+  var places = List<Point>()
+  for cell, mark in twin.tracks.marks {
+    if tracks.wear_of(mark) >= 30 { places.push(tracks.grid.middle_of(cell)) }
+  }
+
+  places.retain(place => land.heather(place.meters().to_f32()) > 0.95)
+  places.filter(place => not twin.flock.sheep.any(one => one.body.at.is_within(3, place)))
+}
+
+fn is_heather(color: TestColor) -> Bool { color.b * 100 > color.g * 115 }
+
+test "running sheep leave pale tracks in the heather, which outlast the loss of the GPU" {
+  set_time_limit(240s)
+  tab = open_moor()
+  var twin = twin_day()
+  goal = at(96.0, 156.0)
+  for _ in 0..60 { twin.step(goal) }
+  worn = worn_heather(twin).filter(place => place.is_within(28, goal))
+  unworn =
+    worn.chunks(2).map(some_of => some_of[0]).filter(place => is_heather(color_of(tab, place)))
+
+  send_dog(tab, goal)
+  wait(3s)
+  tab.lose_gpu(1s)
+  wait(3s)
+  look(tab)
+  expect unworn.size >= 5 and unworn.all(place => not is_heather(color_of(tab, place)))
 }

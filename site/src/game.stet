@@ -50,7 +50,10 @@ task play {
 
 fn play_while_gpu_lasts(edit today: Day, canvas: HTMLCanvasElement) {
   first_gpu = @gpu_state
-  var picture = Scene(today), last_frame = await Window.next_frame(), unspent = 0.0
+  var picture = Scene(today), last_frame = await Window.next_frame()
+
+  // Starting between two ticks keeps rounding from moving one to another frame.
+  var unspent = tick_seconds / 2.0
   loop {
     now = await Window.next_frame()
     if @gpu_state != first_gpu { return }

@@ -1,7 +1,9 @@
 // Helpers for the tests that open the page with a GPU and look at its picture.
 import test_tabs { BrowserTab, TestColor, css, open_blank_tab, wait }
 import vectors { vec2 }
+import ./rules/day { Day, dog_start }
 import ./rules/farms { Farm }
+import ./rules/pace { ticks_per_second }
 import ./rules/point { Point, Vector }
 
 // A GPU that's drawn in software is slow, so the page has few frames, and draws only for `look`.
@@ -41,7 +43,7 @@ pub fn dye_of(color: TestColor) -> Farm? {
   (r, g, b) = (color.r, color.g, color.b)
   if min(r, b) > g + 30 and b > 150 { return :purple }
   if min(r, g) > b + 45 and g > 150 { return :yellow }
-  if r > max(g, b) + 45 and r > 160 { return :red }
+  if r > max(g, b) + 45 and (g - b).abs() < 15 { return :red }
   if b > max(r, g) + 45 { return :blue }
   if g > r + 35 and g > b { :green } else { none }
 }
@@ -53,3 +55,19 @@ pub fn send_dog(tab: BrowserTab, place: Point) {
 
 // Nothing else is as black as the dog's back.
 pub fn shows_dog(tab: BrowserTab, place: Point) -> Bool { brightness(color_of(tab, place)) < 42 }
+
+// The same day that a page has when `open_moor` returns. A test plays the two in step, so that this
+// one can say what the page should show.
+pub fn twin_day() -> Day {
+  var twin = Day(1)
+  for _ in 0..4 { twin.step(dog_start) }
+  twin
+}
+
+// Sends both dogs to a place for some seconds, and then draws the page.
+pub fn play_both(tab: BrowserTab, edit twin: Day, goal: Point, seconds: u8) {
+  send_dog(tab, goal)
+  wait(1s * Int(seconds) - 200ms)
+  look(tab)
+  for _ in 0..Int(seconds) * ticks_per_second { twin.step(goal) }
+}

@@ -8,6 +8,7 @@ import ../rules/pace { tick_seconds }
 import ./collie { Collie }
 import ./fleeces { Fleece }
 import ./ground
+import ./hoofprints { Hoofprints }
 import ./light { Light }
 import ./presence { Presence }
 import ./shadows { Caster }
@@ -21,6 +22,8 @@ pub type Scene {
   terrain: Terrain,
   stonework: gpu.Buffer<Stone>,
   fixed_casters: gpu.Buffer<Caster>,
+  prints: Hoofprints,
+  prints_tick: Size = 0,
   presence: Presence = Presence {},
   time: F32 = 0,
 }
@@ -31,6 +34,7 @@ pub fn Scene.new(day: Day) -> Scene {
     terrain: Terrain(),
     stonework: gpu.Buffer.of(stonework),
     fixed_casters: gpu.Buffer.of(stonework.map(stone => stone.caster())),
+    prints: Hoofprints.of(day.tracks),
   }
 }
 
@@ -39,6 +43,7 @@ pub fn Scene.draw(edit self, canvas: HTMLCanvasElement, view: Camera2d, day: Day
   sky = Sky.at(F32(day.seconds() + progress * tick_seconds))
   seconds = max(sky.time - replace(edit @time, sky.time), 0)
   @presence.follow(day.dog, progress, seconds)
+  @refresh_prints(day)
 
   var frame = Frame(canvas)
   light = Light(edit frame, sky, view, @terrain)
@@ -47,13 +52,19 @@ pub fn Scene.draw(edit self, canvas: HTMLCanvasElement, view: Camera2d, day: Day
   shade = @draw_shadows(edit frame, flock.map(sheep => sheep.caster()) + dog.casters(), light)
   frame.render_to_screen(black, (edit pass) => {
     pass.camera = view
-    ground.draw(edit pass, @terrain, shade, light)
+    ground.draw(edit pass, @terrain, @prints, shade, light)
     @presence.draw(edit pass, day.moor.walls, light)
     stones.draw(edit pass, @stonework, light)
     fleeces.draw(edit pass, gpu.Buffer.of(flock), light)
     dog.draw(edit pass, light)
     pass.fill_with_alpha(:alpha, pixel => sky.haze().with_alpha(light.mist(pixel.position_2d())))
   })
+}
+
+// A new print is under its sheep for a few ticks, so the tracks needn't be sent at every one.
+fn Scene.refresh_prints(edit self, day: Day) {
+  if day.ticks < @prints_tick + 3 { return }
+  (@prints, @prints_tick) = (Hoofprints.of(day.tracks), day.ticks)
 }
 
 fn Scene.draw_shadows(self, edit frame: Frame, moving: List<Caster>, light: Light) -> Texture {

@@ -6,6 +6,7 @@ import ./moor { Moor }
 import ./pace { tick_seconds, ticks_per_second }
 import ./point { Point, at }
 import ./tally { Count }
+import ./tracks { Tracks }
 
 pub type Hour = Int where 0 <= it < 24
 
@@ -15,6 +16,9 @@ pub const sunset: Hour = 19
 // A minute passes on the moor for each second of play.
 const ticks_per_hour = 60 * ticks_per_second
 
+// If every sheep cut the ground, their lines would soon run together into mud.
+const heavy_one_in = 12
+
 pub const dog_start = at(187.0, 108.0)
 
 // `ticks` are counted from midnight.
@@ -22,20 +26,24 @@ pub type Day {
   pub readonly moor: Moor,
   pub readonly flock: Flock,
   pub readonly dog: Dog,
+  pub readonly tracks: Tracks,
   pub readonly ticks: Size,
 }
 
 pub fn Day.new(seed: Int, from_hour: Hour = sunrise, ewes_each: Size = dawn.ewes_per_farm) -> Day {
   moor = Moor()
   flock = dawn.scatter(moor, seed, ewes_each)
-  Day { moor, flock, dog: Dog(dog_start), ticks: from_hour * ticks_per_hour }
+  Day { moor, flock, dog: Dog(dog_start), tracks: Tracks(), ticks: from_hour * ticks_per_hour }
 }
 
 // Moves everything on by one tick, with the dog heading for `goal`.
 pub fn Day.step(edit self, goal: Point) {
+  claim @tracks.keeps_all_of(old @tracks)
+
   @ticks += 1
   @dog.step(goal)
   @flock.step(@moor, @dog, @seconds())
+  for k, sheep in @flock.sheep { @tracks.tread(sheep.body, k % heavy_one_in == 0) }
 }
 
 pub fn Day.bark(edit self) { @dog.bark() }
