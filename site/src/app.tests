@@ -5,6 +5,7 @@ import ./looking {
 import ./rules/day { Day, dog_start }
 import ./rules/farms { Farm }
 import ./rules/land
+import ./rules/pens
 import ./rules/point { Point, at }
 import ./rules/sheep { Sheep }
 import ./rules/tracks
@@ -147,4 +148,19 @@ test "running sheep leave pale tracks in the heather, which outlast the loss of 
   wait(3s)
   look(tab)
   expect unworn.size >= 5 and unworn.all(place => not is_heather(color_of(tab, place)))
+}
+
+test "each farm's hill and pen have its name and its flag" {
+  set_time_limit(120s)
+  tab = open_moor()
+  for farm in Farm.all {
+    for pole in [farm.summit, pens.around(farm, pens.gate_spread, pens.wall_radius)] {
+      expect dye_of(color_of(tab, Point { x: pole.x + 1600, y: pole.y + 550 })) == farm
+    }
+
+    for (name, place) in [(farm.hill, farm.summit), (farm.title, farm.pen)] {
+      (box, pixel) = (tab.bounding_box(css(".place-name", text: name)), pixel_of(tab, place))
+      expect box.x < pixel.x < box.x + box.width and (box.y - pixel.y).abs() < 30.0
+    }
+  }
 }

@@ -6,22 +6,24 @@ import shading { Camera2d, black, transparent }
 import ../rules/day { Day }
 import ../rules/pace { tick_seconds }
 import ./collie { Collie }
+import ./flags
 import ./fleeces { Fleece }
 import ./ground
+import ./holdings
 import ./hoofprints { Hoofprints }
 import ./light { Light }
 import ./presence { Presence }
+import ./scenery { Scenery }
 import ./shadows { Caster }
 import ./sky { Sky }
-import ./stones { Stone }
+import ./stones
 import ./terrain { Terrain }
 
 // What's kept from frame to frame. It can all be made again from a Day, so losing the GPU loses
 // nothing. `time` is that of the last frame.
 pub type Scene {
   terrain: Terrain,
-  stonework: gpu.Buffer<Stone>,
-  fixed_casters: gpu.Buffer<Caster>,
+  scenery: Scenery,
   prints: Hoofprints,
   prints_tick: Size = 0,
   presence: Presence = Presence {},
@@ -29,13 +31,7 @@ pub type Scene {
 }
 
 pub fn Scene.new(day: Day) -> Scene {
-  stonework = stones.of_walls(day.moor.walls)
-  Scene {
-    terrain: Terrain(),
-    stonework: gpu.Buffer.of(stonework),
-    fixed_casters: gpu.Buffer.of(stonework.map(stone => stone.caster())),
-    prints: Hoofprints.of(day.tracks),
-  }
+  Scene { terrain: Terrain(), scenery: Scenery(day.moor.walls), prints: Hoofprints.of(day.tracks) }
 }
 
 // Frames come more often than ticks. `progress` runs from 0.0 at one tick to 1.0 at the next.
@@ -53,10 +49,12 @@ pub fn Scene.draw(edit self, canvas: HTMLCanvasElement, view: Camera2d, day: Day
   frame.render_to_screen(black, (edit pass) => {
     pass.camera = view
     ground.draw(edit pass, @terrain, @prints, shade, light)
+    holdings.draw(edit pass, day.counts, @terrain, light)
     @presence.draw(edit pass, day.moor.walls, light)
-    stones.draw(edit pass, @stonework, light)
+    stones.draw(edit pass, @scenery.stones, light)
     fleeces.draw(edit pass, gpu.Buffer.of(flock), light)
     dog.draw(edit pass, light)
+    flags.draw(edit pass, @scenery.flags, light)
     pass.fill_with_alpha(:alpha, pixel => sky.haze().with_alpha(light.mist(pixel.position_2d())))
   })
 }
@@ -70,7 +68,7 @@ fn Scene.refresh_prints(edit self, day: Day) {
 fn Scene.draw_shadows(self, edit frame: Frame, moving: List<Caster>, light: Light) -> Texture {
   frame.render_to_texture(frame.width, frame.height, transparent, format: :r8, (edit pass) => {
     pass.camera = light.view
-    shadows.draw(edit pass, @fixed_casters, light)
+    shadows.draw(edit pass, @scenery.casters, light)
     shadows.draw(edit pass, gpu.Buffer.of(moving), light)
   })
 }

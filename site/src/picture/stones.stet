@@ -49,6 +49,20 @@ fn lay_row(edit stones: List<Stone>, stretch: Line, aside: F32, size: Vec2, heig
   }
 }
 
+// A heap of stones, which spirals inward as it rises.
+pub fn cairn(at: Vec2, radius: F32) -> List<Stone> {
+  List.filled_by(20, k => {
+    (heading, risen) = (direction(F32(k) * 2.4), F32(k) / 20)
+    Stone {
+      at: at + heading * (radius * (1 - risen)),
+      heading,
+      size: vec2(0.75, 0.6),
+      height: 0.6 + risen * 1.6,
+      tone: random(k),
+    }
+  })
+}
+
 pub fn Stone.caster(self) -> Caster { Caster { at: @at, radius: @size.y * 1.1, top: @height } }
 
 pub fn draw(edit pass: RenderPass, stones: gpu.Buffer<Stone>, light: Light) {

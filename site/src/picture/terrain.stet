@@ -10,6 +10,7 @@ pub const margin = 64
 const pixels_per_meter = 2
 
 const summits: [Vec2; 5] = [summit(0), summit(1), summit(2), summit(3), summit(4)]
+const pens: [Vec2; 5] = [pen(0), pen(1), pen(2), pen(3), pen(4)]
 
 // The pattern of tufts repeats after this many each way.
 pub const tufts_across = 24
@@ -44,6 +45,7 @@ fn place_of(column: Size, row: Size) -> Vec2 {
 }
 
 fn summit(farm: Size) -> Vec2 { Farm.all[farm].summit.meters().to_f32() }
+fn pen(farm: Size) -> Vec2 { Farm.all[farm].pen.meters().to_f32() }
 
 fn height_at(place: Vec2) -> F32 {
   warped = place + (vec2(noise(place * 0.021), noise(place * 0.021 + 40)) - 0.5) * 30
@@ -67,7 +69,14 @@ fn cover_at(place: Vec2, relief: Rgba) -> Rgba {
   rock = smoothstep(0.72, 0.98, rough_noise(place * 0.09 + 3) + height * 0.006)
   dryness = smoothstep(0.25, 0.75, rough_noise(place * 0.04 + 31) + height * 0.004)
     * smoothstep(0, 22, from_beck)
-  rgba(land.heather(place), bracken, rock, dryness)
+  rgba(land.heather(place), bracken, rock, dryness) * wildness(place)
+}
+
+// Years of gathers have left only short green turf in the pens.
+fn wildness(place: Vec2) -> F32 {
+  var nearest: F32 = moor_width
+  for middle in pens { nearest = min(nearest, (place - middle).length()) }
+  smoothstep(19, 27, nearest)
 }
 
 // Each square of the pattern has one round tuft somewhere in it, and the highest at a place shows.

@@ -1,6 +1,7 @@
 // One day's gather: the moor, the flock, the dog and the time.
 import ./dawn
 import ./dog { Dog }
+import ./farms { Farm }
 import ./flock { Flock }
 import ./moor { Moor }
 import ./pace { tick_seconds, ticks_per_second }
@@ -27,13 +28,25 @@ pub type Day {
   pub readonly flock: Flock,
   pub readonly dog: Dog,
   pub readonly tracks: Tracks,
+  pub readonly counts: List<Count>,
   pub readonly ticks: Size,
 }
+  // The counts are never out of date.
+  claim @counts.size == Farm.all.size
+  claim every farm: Farm { @counts[Int(farm)] == tally.count(@flock.sheep, farm) }
 
 pub fn Day.new(seed: Int, from_hour: Hour = sunrise, ewes_each: Size = dawn.ewes_per_farm) -> Day {
   moor = Moor()
   flock = dawn.scatter(moor, seed, ewes_each)
-  Day { moor, flock, dog: Dog(dog_start), tracks: Tracks(), ticks: from_hour * ticks_per_hour }
+  counts = tally.count_all(flock.sheep)
+  Day {
+    moor,
+    flock,
+    counts,
+    dog: Dog(dog_start),
+    tracks: Tracks(),
+    ticks: from_hour * ticks_per_hour,
+  }
 }
 
 // Moves everything on by one tick, with the dog heading for `goal`.
@@ -44,6 +57,7 @@ pub fn Day.step(edit self, goal: Point) {
   @dog.step(goal)
   @flock.step(@moor, @dog, @seconds())
   for k, sheep in @flock.sheep { @tracks.tread(sheep.body, k % heavy_one_in == 0) }
+  @counts = tally.count_all(@flock.sheep)
 }
 
 pub fn Day.bark(edit self) { @dog.bark() }
@@ -52,5 +66,3 @@ pub fn Day.seconds(self) -> F64 { F64(@ticks) * tick_seconds }
 
 // The time on the moor, in minutes since midnight.
 pub fn Day.minutes(self) -> Size { @ticks / ticks_per_second }
-
-pub fn Day.counts(self) -> List<Count> { tally.count_all(@flock.sheep) }

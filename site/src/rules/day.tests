@@ -19,15 +19,15 @@ test "one dog can pen every sheep of a small flock by sunset" {
   set_time_limit(120s)
   var day = Day(each(1, 2), ewes_each: 16)
   for farm in Farm.all { gather(edit day, farm) }
-  expect day.counts() == List.filled(5, Count { penned: 20 })
+  expect day.counts == List.filled(5, Count { penned: 20 })
 }
 
 test "a whole farm's 500 can be sorted out of the full flock, and fit in their pen" {
   set_time_limit(300s)
   var day = Day(1)
   gather(edit day, :purple)
-  expect day.counts()[Int(Farm.purple)] == Count { penned: 500 }
-  expect day.counts().all(count => count.total() == 500)
+  expect day.counts[Int(Farm.purple)] == Count { penned: 500 }
+  expect day.counts.all(count => count.total() == 500)
 }
 
 test "a minute passes on the moor in each second" {
