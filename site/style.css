@@ -17,3 +17,56 @@ canvas { position: absolute; width: 100%; height: 100%; touch-action: none; curs
   pointer-events: none;
   user-select: none;
 }
+
+.advice {
+  position: absolute;
+  top: 0.5rem;
+  align-self: center;
+  max-width: calc(100% - 1rem);
+  padding: 0.4rem 1.1rem;
+  border-radius: 1.1rem;
+  font: 1.05rem/1.35 Georgia, serif;
+  text-align: center;
+  color: #fff8e8;
+  background: #1c1712d0;
+  pointer-events: none;
+}
+
+.scoreboard {
+  display: flex;
+  align-items: center;
+  gap: 1.25rem;
+  height: 64px;
+  padding: 0 1rem;
+  white-space: nowrap;
+  font-variant-numeric: tabular-nums;
+  background: #1c1712;
+}
+
+.scoreboard h1 { font: italic 1.2rem Georgia, serif; color: #f0c987; }
+.scoreboard p { margin: 0; font-size: 0.85rem; }
+.scoreboard ul { display: flex; flex: 1; min-width: 0; margin: 0; padding: 0; }
+
+.scoreboard li {
+  display: flex;
+  flex: 1;
+  flex-wrap: wrap;
+  justify-content: space-between;
+  min-width: 0;
+  margin: 0;
+  padding: 0 0.7rem;
+  line-height: 1.3;
+  border-left: 1px solid #ffffff1c;
+}
+
+.scoreboard .rest { width: 100%; }
+.scoreboard em { font-style: normal; color: #f0c987; }
+.dye { display: inline-block; width: 0.8em; height: 0.8em; margin-right: 0.4em; border-radius: 50%; }
+
+/* A narrow screen shows only each farm's color and how many are penned. */
+@media (max-width: 960px) {
+  .scoreboard { flex-wrap: wrap; justify-content: space-between; gap: 0; height: 92px; }
+  .scoreboard ul { flex-basis: 100%; order: 1; }
+  .scoreboard li { flex-wrap: nowrap; justify-content: start; padding: 0; border: none; }
+  .scoreboard small, .farm span { position: absolute; clip-path: inset(50%); }
+}

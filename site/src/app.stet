@@ -1,12 +1,17 @@
 // The page.
+import ./advice { Advice }
 import ./game
+import ./scoreboard { Scoreboard }
 import ./stage { Stage }
 
 view Page() {
-  <main>
+  <main class="dark">
     <Stage/>
     if game.gpu_state == :missing {
-      <p role="alert">"This page needs a browser that has WebGPU."</p>
+      <p class="advice" role="alert">"This page needs a browser that has WebGPU."</p>
+    } else {
+      <Advice/>
     }
+    <Scoreboard/>
   </main>
 }

@@ -130,7 +130,7 @@ fn worn_heather(twin: Day) -> List<Point> {
   places.filter(place => not twin.flock.sheep.any(one => one.body.at.is_within(3, place)))
 }
 
-fn is_heather(color: TestColor) -> Bool { color.b * 100 > color.g * 115 }
+fn purpleness(color: TestColor) -> Int { color.b * 100 / max(color.g, 1) }
 
 test "running sheep leave pale tracks in the heather, which outlast the loss of the GPU" {
   set_time_limit(240s)
@@ -140,14 +140,19 @@ test "running sheep leave pale tracks in the heather, which outlast the loss of 
   for _ in 0..60 { twin.step(goal) }
   worn = worn_heather(twin).filter(place => place.is_within(28, goal))
   unworn =
-    worn.chunks(2).map(some_of => some_of[0]).filter(place => is_heather(color_of(tab, place)))
+    worn.map(place => (place, color_of(tab, place))).filter(((_, color)) => purpleness(color) > 115)
+  expect unworn.size >= 5
 
   send_dog(tab, goal)
   wait(3s)
   tab.lose_gpu(1s)
   wait(3s)
   look(tab)
-  expect unworn.size >= 5 and unworn.all(place => not is_heather(color_of(tab, place)))
+
+  // A purple contour may be drawn over a track, so each place is compared with how it was.
+  for (place, before) in unworn {
+    expect purpleness(color_of(tab, place)) < purpleness(before) - 5
+  }
 }
 
 test "each farm's hill and pen have its name and its flag" {

@@ -8,6 +8,7 @@ import ./picture/scene { Scene }
 import ./rules/day { Day }
 import ./rules/pace { tick_seconds }
 import ./rules/point { Vector }
+import ./rules/tally { Count }
 
 // A hidden tab gets no frames, so the time that one frame can make up for is limited.
 const longest_frame_seconds = 0.25
@@ -16,6 +17,9 @@ const longest_frame_seconds = 0.25
 pub type GpuState = sought | missing | ready(Int)
 
 pub var gpu_state = GpuState.sought
+pub var day_number = 1
+pub var minutes: Size = 0
+pub var counts: List<Count> = []
 var screen: HTMLCanvasElement? = none
 
 pub fn show_on(canvas: HTMLCanvasElement) { @screen = canvas }
@@ -40,7 +44,8 @@ task find_gpu {
 task play {
   run while @screen is some(canvas)
 
-  var today = Day(1)
+  var today = Day(@day_number)
+  report(today)
   controls.reset(size_of(canvas))
   loop {
     _ = await Window.next_frame()
@@ -73,6 +78,12 @@ fn play_while_gpu_lasts(edit today: Day, canvas: HTMLCanvasElement) {
 fn tick(edit today: Day) {
   if controls.take_bark() { today.bark() }
   today.step(controls.goal)
+  report(today)
+}
+
+fn report(today: Day) {
+  @minutes = today.minutes()
+  @counts = today.counts
 }
 
 fn size_of(canvas: HTMLCanvasElement) -> Vector {

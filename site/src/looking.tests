@@ -10,7 +10,7 @@ import ./rules/point { Point, Vector }
 pub fn open_moor(address: Str = "/") -> BrowserTab {
   tab = open_blank_tab()
   tab.add_gpu()
-  tab.resize(1000, 640)
+  tab.resize(1000, 624)
   tab.set_frame_rate(5)
   tab.visit(address)
   wait(400ms)
@@ -56,11 +56,11 @@ pub fn send_dog(tab: BrowserTab, place: Point) {
 // Nothing else is as black as the dog's back.
 pub fn shows_dog(tab: BrowserTab, place: Point) -> Bool { brightness(color_of(tab, place)) < 42 }
 
-// The same day that a page has when `open_moor` returns. A test plays the two in step, so that this
-// one can say what the page should show.
+// The same day that a page has when `open_moor` returns, 600 ms in. A test plays the two in step,
+// so that this one can say what the page should show.
 pub fn twin_day() -> Day {
   var twin = Day(1)
-  for _ in 0..4 { twin.step(dog_start) }
+  for _ in 0..12 { twin.step(dog_start) }
   twin
 }
 

@@ -1,0 +1,25 @@
+// A few words on how to work the dog, which begin when he first moves.
+import ./controls
+import ./rules/day { dog_start }
+
+pub const sayings: List<Text> = [
+  "Point, and the dog will run there. Pen each farm's sheep under its own flags by sunset.",
+  "Frightened sheep crowd together. Get behind a bunch, and walk it to a gate.",
+  "Then ease off. As they calm down, each color makes for its own hill, and strangers leave the pen.",
+  "A sheep only minds a dog that she can see. Keep him behind a wall, or still, to let her pass.",
+  "Click or tap to bark. Scroll or pinch to look closer.",
+]
+
+pub view Advice() {
+  var said: Size = 0
+
+  task move_on {
+    while controls.goal == dog_start { await sleep(1s) }
+    while @said < sayings.size {
+      await sleep(12s)
+      @said += 1
+    }
+  }
+
+  if sayings.get(@said) is some(saying) { <p class="advice" role="status">{saying}</p> }
+}

@@ -1,0 +1,16 @@
+import test_tabs { css, wait }
+import ./looking { open_moor, send_dog }
+import ./rules/point { at }
+
+test "the advice waits for the dog to move, and then goes on" with test_tabs {
+  set_time_limit(240s)
+  tab = open_moor()
+  tab.set_frame_rate(1)
+  wait(15s)
+  expect tab.has_text(css(".advice"), "Point, and the dog will run there.")
+  send_dog(tab, at(100.0, 100.0))
+  wait(15s)
+  expect tab.has_text(css(".advice"), "Frightened sheep crowd together.")
+  wait(50s)
+  expect tab.count(css(".advice")) == 0
+}

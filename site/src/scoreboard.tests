@@ -1,0 +1,44 @@
+import test_tabs { css, open_tab, role }
+import ./looking { color_of, dye_of, open_moor, play_both, twin_day }
+import ./rules/pens
+import ./rules/point { at }
+
+with test_tabs
+
+test "the day begins at seven, with every sheep on the hill" {
+  tab = open_tab("/")
+  expect tab.texts(role(:timer)) == ["Day 1, 7:00 am"]
+  expect tab.texts(css(".farm"))
+    == ["Rowan Gill", "Whin Garth", "Moss End", "Tarn Foot", "Ling Cote"]
+  expect tab.texts(css(".rest")) == List.filled(5, "500 on the hill")
+}
+
+test "a drive into a pen shows in the counts, and in the ring round that pen" {
+  set_time_limit(240s)
+  tab = open_moor()
+  var twin = twin_day()
+  for goal in [
+    at(184.0, 200.0), at(72.0, 200.0), at(92.0, 172.0), at(104.0, 160.0), at(124.0, 156.0),
+    at(124.0, 140.0),
+  ] {
+    play_both(tab, edit twin, goal, 2)
+  }
+
+  expect twin.counts[Int(Farm.purple)].penned > 10 and twin.counts[Int(Farm.red)].astray > 0
+  expect tab.texts(role(:timer)) == ["Day 1, 7:12 am"]
+  expect tab.texts(css("li strong")) == twin.counts.map(count => "{count.penned}")
+  expect tab.texts(css(".rest")) == twin.counts.map(
+    count => "{count.on_hill} on the hill, {count.astray} astray".replace(", 0 astray", "")
+  )
+
+  expect dye_of(color_of(tab, pens.around(:purple, 3.14, 24.2))) == :purple
+  expect dye_of(color_of(tab, pens.around(:purple, 1.5, 24.2))) is none
+}
+
+test "the page fits a phone" {
+  tab = open_tab("/")
+  tab.resize(360, 700)
+  for box in tab.bounding_boxes(css(".scoreboard > *, li strong, .advice")) {
+    expect box.x >= 0.0 and box.x + box.width <= 360.0 and box.y + box.height <= 700.0
+  }
+}
