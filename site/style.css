@@ -63,6 +63,12 @@ canvas { position: absolute; width: 100%; height: 100%; touch-action: none; curs
 .scoreboard em { font-style: normal; color: #f0c987; }
 .dye { display: inline-block; width: 0.8em; height: 0.8em; margin-right: 0.4em; border-radius: 50%; }
 
+.reckoning { width: 38rem; }
+.reckoning h2 { font: italic 1.6rem Georgia, serif; color: #f0c987; }
+.reckoning :is(th, td) { padding-inline: 0.3rem; white-space: normal; }
+.row-title { white-space: nowrap; }
+.toasts { --toasts-inset: auto 1rem 9rem auto; }
+
 /* A narrow screen shows only each farm's color and how many are penned. */
 @media (max-width: 960px) {
   .scoreboard { flex-wrap: wrap; justify-content: space-between; gap: 0; height: 92px; }

@@ -1,6 +1,8 @@
 // The page.
+import widgets/toasts
 import ./advice { Advice }
 import ./game
+import ./reckoning { Reckoning }
 import ./scoreboard { Scoreboard }
 import ./stage { Stage }
 
@@ -13,5 +15,7 @@ view Page() {
       <Advice/>
     }
     <Scoreboard/>
+    if game.is_counting { <Reckoning/> }
+    <toasts.ToastList/>
   </main>
 }

@@ -2,10 +2,14 @@
 import browser
 import gpu
 import graphics
+import router
 import vectors { vec2 }
+import widgets/toasts
 import ./controls
 import ./picture/scene { Scene }
-import ./rules/day { Day }
+import ./rules/dawn { EweCount }
+import ./rules/day { Day, Hour, Phase }
+import ./rules/farms { Farm }
 import ./rules/pace { tick_seconds }
 import ./rules/point { Vector }
 import ./rules/tally { Count }
@@ -20,9 +24,22 @@ pub var gpu_state = GpuState.sought
 pub var day_number = 1
 pub var minutes: Size = 0
 pub var counts: List<Count> = []
+pub var phase = Phase.gathering
+pub var is_counting = false
 var screen: HTMLCanvasElement? = none
 
+// A lamb may slip out of a full pen and back, but that's only news once.
+var announced_phases = Set<Phase>()
+var finished_farms = Set<Farm>()
+
 pub fn show_on(canvas: HTMLCanvasElement) { @screen = canvas }
+pub fn take_count() { @is_counting = true }
+pub fn carry_on() { @is_counting = false }
+
+pub fn start_next_day() {
+  @day_number += 1
+  carry_on()
+}
 
 // A browser may take its GPU away, as after a long sleep, and then have none for a while.
 task find_gpu {
@@ -43,8 +60,11 @@ task find_gpu {
 
 task play {
   run while @screen is some(canvas)
+  restart on @day_number
 
-  var today = Day(@day_number)
+  var today = new_day()
+  @announced_phases = Set.of([today.phase()])
+  @finished_farms = Set()
   report(today)
   controls.reset(size_of(canvas))
   loop {
@@ -52,6 +72,15 @@ task play {
     if @gpu_state is :ready(_) { await play_while_gpu_lasts(edit today, canvas) }
   }
 }
+
+// An address that ends in ?hour=17&ewes=40 gives a late start and a small flock.
+fn new_day() -> Day {
+  hour = Hour.of(number_in_address("hour") else day.sunrise) else day.sunrise
+  ewes = EweCount.of(number_in_address("ewes") else dawn.ewes_per_farm) else dawn.ewes_per_farm
+  Day(@day_number, from_hour: hour, ewes_each: ewes)
+}
+
+fn number_in_address(name: Str) -> Int? { (try router.query(name)).to_int() }
 
 fn play_while_gpu_lasts(edit today: Day, canvas: HTMLCanvasElement) {
   first_gpu = @gpu_state
@@ -62,7 +91,8 @@ fn play_while_gpu_lasts(edit today: Day, canvas: HTMLCanvasElement) {
   loop {
     now = await Window.next_frame()
     if @gpu_state != first_gpu { return }
-    seconds = min((now - replace(edit last_frame, now)) / 1000.0, longest_frame_seconds)
+    gap = (now - replace(edit last_frame, now)) / 1000.0
+    seconds = if @is_counting { 0.0 } else { min(gap, longest_frame_seconds) }
     controls.keep_up(size_of(canvas), today.dog, seconds)
     unspent += seconds
     while unspent >= tick_seconds {
@@ -78,12 +108,24 @@ fn play_while_gpu_lasts(edit today: Day, canvas: HTMLCanvasElement) {
 fn tick(edit today: Day) {
   if controls.take_bark() { today.bark() }
   today.step(controls.goal)
+  announce(today)
   report(today)
 }
 
 fn report(today: Day) {
   @minutes = today.minutes()
   @counts = today.counts
+  @phase = today.phase()
+}
+
+fn announce(today: Day) {
+  if @announced_phases.add(today.phase()) { take_count() }
+  for farm in Farm.all {
+    count = today.counts[Int(farm)]
+    if count.penned == count.total() and @finished_farms.add(farm) {
+      toasts.show("All of {farm.title}'s sheep are in.", kind: :success)
+    }
+  }
 }
 
 fn size_of(canvas: HTMLCanvasElement) -> Vector {

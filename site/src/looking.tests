@@ -1,6 +1,7 @@
 // Helpers for the tests that open the page with a GPU and look at its picture.
 import test_tabs { BrowserTab, TestColor, css, open_blank_tab, wait }
 import vectors { vec2 }
+import ./rules/dawn { EweCount, ewes_per_farm }
 import ./rules/day { Day, dog_start }
 import ./rules/farms { Farm }
 import ./rules/pace { ticks_per_second }
@@ -58,8 +59,8 @@ pub fn shows_dog(tab: BrowserTab, place: Point) -> Bool { brightness(color_of(ta
 
 // The same day that a page has when `open_moor` returns, 600 ms in. A test plays the two in step,
 // so that this one can say what the page should show.
-pub fn twin_day() -> Day {
-  var twin = Day(1)
+pub fn twin_day(ewes_each: EweCount = ewes_per_farm) -> Day {
+  var twin = Day(1, ewes_each: ewes_each)
   for _ in 0..12 { twin.step(dog_start) }
   twin
 }

@@ -13,6 +13,7 @@ pub view Scoreboard() {
     <ul>
       for k, count in game.counts key k { <FarmScore farm={Farm.all[k]} count={count}/> }
     </ul>
+    <button on.click={game.take_count()}>"Pause"</button>
   </footer>
 }
 

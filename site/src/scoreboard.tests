@@ -33,6 +33,13 @@ test "a drive into a pen shows in the counts, and in the ring round that pen" {
 
   expect dye_of(color_of(tab, pens.around(:purple, 3.14, 24.2))) == :purple
   expect dye_of(color_of(tab, pens.around(:purple, 1.5, 24.2))) is none
+
+  tab.click("Pause")
+  expect tab.has_text(role(:dialog), "you had penned {twin.counts[4].penned} of the 2,500 sheep")
+  expect tab.texts(css("tbody tr")) == Farm.all.map(farm => {
+    count = twin.counts[Int(farm)]
+    "{farm.title} {count.on_hill} {count.penned} {count.astray} 500"
+  })
 }
 
 test "the page fits a phone" {

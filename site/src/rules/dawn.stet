@@ -12,10 +12,13 @@ import ./walls
 // Every fourth ewe has a lamb, which makes 500 sheep for each farm.
 pub const ewes_per_farm = 400
 
+// A pen has room for no more.
+pub type EweCount = Int where 1 <= it <= ewes_per_farm
+
 const drove_count = 46
 const drove_radius = 19.0
 
-pub fn scatter(moor: Moor, seed: Int, ewes_each: Size = ewes_per_farm) -> Flock {
+pub fn scatter(moor: Moor, seed: Int, ewes_each: EweCount = ewes_per_farm) -> Flock {
   var rng = random.new(seed), flock = Flock()
   middle = at(F64(moor_width) / 2.0, F64(moor_height) / 2.0)
   droves = List.filled_by(drove_count, _ => open_ground_near(moor, middle, 190.0, edit rng))

@@ -22,6 +22,9 @@ const heavy_one_in = 12
 
 pub const dog_start = at(187.0, 108.0)
 
+// Sunset doesn't stop the work, so a day that's benighted can still end up gathered.
+pub type Phase = gathering | benighted | gathered
+
 // `ticks` are counted from midnight.
 pub type Day {
   pub readonly moor: Moor,
@@ -35,7 +38,11 @@ pub type Day {
   claim @counts.size == Farm.all.size
   claim every farm: Farm { @counts[Int(farm)] == tally.count(@flock.sheep, farm) }
 
-pub fn Day.new(seed: Int, from_hour: Hour = sunrise, ewes_each: Size = dawn.ewes_per_farm) -> Day {
+pub fn Day.new(
+  seed: Int,
+  from_hour: Hour = sunrise,
+  ewes_each: dawn.EweCount = dawn.ewes_per_farm,
+) -> Day {
   moor = Moor()
   flock = dawn.scatter(moor, seed, ewes_each)
   counts = tally.count_all(flock.sheep)
@@ -66,3 +73,10 @@ pub fn Day.seconds(self) -> F64 { F64(@ticks) * tick_seconds }
 
 // The time on the moor, in minutes since midnight.
 pub fn Day.minutes(self) -> Size { @ticks / ticks_per_second }
+
+pub fn Day.phase(self) -> Phase {
+  claim (result == :gathered) == every sheep in @flock.sheep { sheep.is_in_own_pen() }
+
+  if @flock.sheep.all(sheep => sheep.is_in_own_pen()) { return :gathered }
+  if @minutes() >= sunset * 60 { :benighted } else { :gathering }
+}

@@ -1,0 +1,78 @@
+// The full count, which is shown at sunset, when the last sheep is in, or on request. The day
+// stands still while it's open.
+import fields
+import extra/data_table
+import widgets/dialog
+import ./game
+import ./rules/day { Phase }
+import ./rules/farms { Farm }
+import ./rules/tally { Count }
+import ./scoreboard { Dye, clock }
+
+data Row { farm: Text, on_hill: Int, penned: Int, astray: Int, total: Int }
+Row is fields.Fields
+
+table heading(phase: Phase) -> Str {
+  :gathering => "The count so far"
+  :benighted => "The sun has set"
+  :gathered  => "The moor is clear"
+}
+
+table way_back(phase: Phase) -> Str {
+  :gathering => "Carry on"
+  :benighted => "Work on by moonlight"
+  :gathered  => "Look at the tracks"
+}
+
+fn row_of(farm: Farm, count: Count) -> Row {
+  Row {
+    farm: farm.name,
+    on_hill: count.on_hill,
+    penned: count.penned,
+    astray: count.astray,
+    total: count.total(),
+  }
+}
+
+pub view Reckoning() {
+  live penned = game.counts.sum(count => Int(count.penned))
+  live total = game.counts.sum(count => count.total())
+
+  <dialog.Dialog aria-label="The count" class="reckoning" on.close={game.carry_on()}>
+    <div class="stack">
+      <h2>{heading(game.phase)}</h2>
+      <p>
+        "By {clock(game.minutes)}, you had penned {@penned.with_commas()} of the {@total.with_commas()} sheep."
+      </p>
+      <CountTable/>
+      <div class="row">
+        <button type="button" class="primary" autofocus on.click={game.carry_on()}>
+          {way_back(game.phase)}
+        </button>
+        <button type="button" on.click={game.start_next_day()}>"Start a new day"</button>
+      </div>
+    </div>
+  </dialog.Dialog>
+}
+
+view CountTable() {
+  live rows = Farm.all.map(farm => row_of(farm, game.counts[Int(farm)]))
+  live columns = [
+    data_table.column("farm", "Farm", sortable: false),
+    data_table.column("on_hill", "On the hill", sortable: false, numeric: true),
+    data_table.column("penned", "Own pen", sortable: false, numeric: true),
+    data_table.column("astray", "Other pens", sortable: false, numeric: true),
+    data_table.column("total", "In all", sortable: false, numeric: true),
+  ]
+  live counts = data_table.table(@rows, row => row.farm, @columns)
+
+  <data_table.Table table={@counts} label="Each farm's sheep" cards={false}>
+    view cell(row, field) {
+      if field == "farm" and Farm.from_name(row.farm) is some(farm) {
+        <span class="row-title"><Dye farm={farm}/>{farm.title}</span>
+      } else {
+        "{@counts.cell_text(row, field)}"
+      }
+    }
+  </data_table.Table>
+}

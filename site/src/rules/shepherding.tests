@@ -1,0 +1,20 @@
+// A plain way for a test to work the dog.
+import vectors { vec2 }
+import ./day { Day }
+import ./farms { Farm }
+import ./point { Point }
+import ./trods { Trods }
+
+pub fn ways_to_pen(today: Day, farm: Farm) -> Trods {
+  Trods.toward(farm.pen, trods.going(today.moor.walls))
+}
+
+// A place behind whichever of a farm's sheep is farthest from its pen, until they're all in or the
+// sun has set. It's rounded to two meters, so that a page can be given the very same place.
+pub fn next_goal(today: Day, farm: Farm, to_pen: Trods) -> Point? {
+  if today.phase() != :gathering { return none }
+  loose = today.flock.sheep.filter(one => one.birth.farm == farm and not one.is_in_own_pen())
+  last = try loose.max_by(one => farm.pen.to(one.body.at).length())
+  way = to_pen.way_from(last.body.at) else vec2(0.0, 0.0)
+  Point.near((last.body.at.meters() - way * 5.0).map(meters => (meters / 2.0).round() * 2.0))
+}
