@@ -2,12 +2,13 @@
 import widgets/toasts
 import ./advice { Advice }
 import ./game
+import ./keys
 import ./reckoning { Reckoning }
 import ./scoreboard { Scoreboard }
 import ./stage { Stage }
 
 view Page() {
-  <main class="dark">
+  <main class="dark" on.keydown={keys.press(event)}>
     <Stage/>
     if game.gpu_state == :missing {
       <p class="advice" role="alert">"This page needs a browser that has WebGPU."</p>

@@ -27,6 +27,12 @@ pub fn keep_up(frame: Vector, dog: Dog, seconds: F64) {
   if @aim is some(pixel) { aim_at(pixel) }
 }
 
+// Moves the dog's goal by some meters, and stops it from following the pointer until that moves.
+pub fn nudge(offset: Vector) {
+  @aim = none
+  @goal = Point.near(@goal.meters() + offset)
+}
+
 pub fn bark() { @wants_bark = true }
 pub fn take_bark() -> Bool { replace(edit @wants_bark, false) }
 

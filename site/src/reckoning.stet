@@ -1,9 +1,11 @@
 // The full count, which is shown at sunset, when the last sheep is in, or on request. The day
 // stands still while it's open.
 import fields
+import widgets/shortcuts
 import extra/data_table
 import widgets/dialog
 import ./game
+import ./keys
 import ./rules/day { Phase }
 import ./rules/farms { Farm }
 import ./rules/tally { Count }
@@ -51,6 +53,7 @@ pub view Reckoning() {
         </button>
         <button type="button" on.click={game.start_next_day()}>"Start a new day"</button>
       </div>
+      <details><summary>"Keys"</summary><shortcuts.Sheet commands={keys.commands}/></details>
     </div>
   </dialog.Dialog>
 }

@@ -1,0 +1,37 @@
+// The keyboard, which can do all that the pointer does.
+import vectors { vec2 }
+import widgets/shortcuts { Command }
+import ./controls
+import ./game
+
+pub type Order = north | south | west | east | bark | closer | farther | pause
+
+pub const commands: List<Command<Order>> = [
+  Command { id: :north, label: "Send the dog north", keys: "up" },
+  Command { id: :south, label: "Send the dog south", keys: "down" },
+  Command { id: :west, label: "Send the dog west", keys: "left" },
+  Command { id: :east, label: "Send the dog east", keys: "right" },
+  Command { id: :closer, label: "Zoom in", keys: "z" },
+  Command { id: :farther, label: "Zoom out", keys: "x" },
+  Command { id: :bark, label: "Bark", keys: "b" },
+  Command { id: :pause, label: "Pause", keys: "p" },
+]
+
+// Each press of an arrow sends the dog this many meters farther.
+const stride = 6.0
+
+var listener = shortcuts.Listener()
+
+pub fn press(event: KeyEvent) {
+  order = @listener.press(event, commands) else return
+  match order {
+    :north => controls.nudge(vec2(0.0, -stride))
+    :south => controls.nudge(vec2(0.0, stride))
+    :west => controls.nudge(vec2(-stride, 0.0))
+    :east => controls.nudge(vec2(stride, 0.0))
+    :bark => controls.bark()
+    :closer => controls.zoom_by(2.0)
+    :farther => controls.zoom_by(0.5)
+    :pause => game.take_count()
+  }
+}
