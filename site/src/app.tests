@@ -2,6 +2,7 @@ import test_tabs { TestColor, css, open_tab, role, wait }
 import ./looking {
   brightness, color_of, play_both, twin_day, dye_of, look, open_moor, pixel_of, send_dog, shows_dog,
 }
+import ./picture/geese
 import ./rules/day { Day, dog_start }
 import ./rules/farms { Farm }
 import ./rules/land
@@ -168,4 +169,18 @@ test "each farm's hill and pen have its name and its flag" {
       expect box.x < pixel.x < box.x + box.width and (box.y - pixel.y).abs() < 30.0
     }
   }
+}
+
+test "a tree stands by the beck, and geese fly over" {
+  set_time_limit(120s)
+  tab = open_moor("/?ewes=1")
+  crown = color_of(tab, at(F64(land.beck_x(128)) + 7.0, 128.0))
+  expect crown.r > crown.g and crown.r > crown.b * 2
+
+  overhead = Point.near(geese.skein(7 * 60 + 35.8)[5].at.to_f64())
+  wait(35s)
+  look(tab)
+  goose = color_of(tab, overhead)
+  look(tab)
+  expect brightness(goose) > brightness(color_of(tab, overhead)) + 40
 }

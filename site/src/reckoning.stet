@@ -1,9 +1,9 @@
 // The full count, which is shown at sunset, when the last sheep is in, or on request. The day
 // stands still while it's open.
 import fields
-import widgets/shortcuts
 import extra/data_table
 import widgets/dialog
+import widgets/shortcuts
 import ./game
 import ./keys
 import ./rules/day { Phase }

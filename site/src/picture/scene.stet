@@ -1,13 +1,14 @@
 // Draws a day on the moor, from the ground upward.
 import browser
 import gpu
-import graphics { Frame, Texture }
+import graphics { Frame, RenderPass, Texture }
 import shading { Camera2d, black, transparent }
 import ../rules/day { Day }
 import ../rules/pace { tick_seconds }
 import ./collie { Collie }
 import ./flags
 import ./fleeces { Fleece }
+import ./geese { Goose }
 import ./ground
 import ./holdings
 import ./hoofprints { Hoofprints }
@@ -18,6 +19,7 @@ import ./shadows { Caster }
 import ./sky { Sky }
 import ./stones
 import ./terrain { Terrain }
+import ./trees
 
 // What's kept from frame to frame. It can all be made again from a Day, so losing the GPU loses
 // nothing. `time` is that of the last frame.
@@ -29,6 +31,9 @@ pub type Scene {
   presence: Presence = Presence {},
   time: F32 = 0,
 }
+
+// Everything that moves, as it's posed for one frame.
+data Animals { flock: List<Fleece>, dog: Collie, skein: List<Goose> }
 
 pub fn Scene.new(day: Day) -> Scene {
   Scene { terrain: Terrain(), scenery: Scenery(day.moor.walls), prints: Hoofprints.of(day.tracks) }
@@ -43,20 +48,44 @@ pub fn Scene.draw(edit self, canvas: HTMLCanvasElement, view: Camera2d, day: Day
 
   var frame = Frame(canvas)
   light = Light(edit frame, sky, view, @terrain)
-  flock = day.flock.sheep.map(sheep => Fleece.of(sheep, progress, sky.time))
-  dog = Collie.of(day.dog, day.moor.walls, progress, light)
-  shade = @draw_shadows(edit frame, flock.map(sheep => sheep.caster()) + dog.casters(), light)
-  frame.render_to_screen(black, (edit pass) => {
-    pass.camera = view
-    ground.draw(edit pass, @terrain, @prints, shade, light)
-    holdings.draw(edit pass, day.counts, @terrain, light)
-    @presence.draw(edit pass, day.moor.walls, light)
-    stones.draw(edit pass, @scenery.stones, light)
-    fleeces.draw(edit pass, gpu.Buffer.of(flock), light)
-    dog.draw(edit pass, light)
-    flags.draw(edit pass, @scenery.flags, light)
-    pass.fill_with_alpha(:alpha, pixel => sky.haze().with_alpha(light.mist(pixel.position_2d())))
-  })
+  animals = Animals {
+    flock: day.flock.sheep.map(sheep => Fleece.of(sheep, progress, sky.time)),
+    dog: Collie.of(day.dog, day.moor.walls, progress, light),
+    skein: geese.skein(sky.time),
+  }
+
+  shade = @draw_shadows(edit frame, animals.casters(), light)
+  frame.render_to_screen(black, (edit pass) => @draw_layers(edit pass, day, animals, shade, light))
+}
+
+fn Scene.draw_layers(
+  self,
+  edit pass: RenderPass,
+  day: Day,
+  animals: Animals,
+  shade: Texture,
+  light: Light,
+) {
+  pass.camera = light.view
+  ground.draw(edit pass, @terrain, @prints, shade, light)
+  holdings.draw(edit pass, day.counts, @terrain, light)
+  @presence.draw(edit pass, day.moor.walls, light)
+  stones.draw(edit pass, @scenery.stones, light)
+  fleeces.draw(edit pass, gpu.Buffer.of(animals.flock), light)
+  flags.draw(edit pass, @scenery.flags, light)
+  trees.draw(edit pass, @scenery.boughs, light)
+
+  // The dog goes over the trees, so that the player never loses him.
+  animals.dog.draw(edit pass, light)
+  geese.draw(edit pass, gpu.Buffer.of(animals.skein), light)
+  pass.fill_with_alpha(
+    :alpha,
+    pixel => light.sky.haze().with_alpha(light.mist(pixel.position_2d())),
+  )
+}
+
+fn Animals.casters(self) -> List<Caster> {
+  @flock.map(sheep => sheep.caster()) + @dog.casters() + @skein.map(goose => goose.caster())
 }
 
 // A new print is under its sheep for a few ticks, so the tracks needn't be sent at every one.
