@@ -59,7 +59,9 @@ fn Fleece.color_at(self, place: Vec2, light: Light) -> Rgba {
   paint_head(edit paint, shapes.facing(spot - vec2(0.85, 0), @gaze))
 
   // Wool scatters light, so a sheep is never as dark as the ground beside her.
-  paint.lit_by(light.on(place, (@at - place) * (0.4 / @size)) * 0.75 + light.sky.skylight * 0.4)
+  paint.lit_by(
+    light.on(place, (@at - place) * (0.4 / @size)) * 0.5 + light.sky.haze() * 0.55 + 0.06
+  )
 }
 
 // Each leg swings with the one that's diagonally across from it.
@@ -74,7 +76,10 @@ fn Fleece.paint_wool(self, edit paint: shapes.Paint, spot: Vec2) {
   wool = clean_wool.mix(weathered_wool, @quirk * @size) * (1 + curls * 0.22)
   paint.add(stroke(spot, vec2(-1, 0), vec2(-1.3, @swing * 0.15), 0.15), wool * 0.85)
   paint.add(stroke(spot, vec2(-0.38, 0), vec2(0.3, 0), 0.8) - curls * 0.16, wool)
-  paint.add(oval(spot + vec2(0.2, 0), vec2(0.72, 0.56)) + curls * 0.22, @dye * (1 + curls * 0.3))
+
+  // From far off, the patch is enlarged so that its color can still be told.
+  patch = vec2(0.56, 0.42) * (1 + smoothstep(0.08, 0.3, paint.pixel) * 0.35)
+  paint.add(oval(spot + vec2(0.25, 0), patch) + curls * 0.3, @dye.mix(wool, max(curls, 0) * 0.4))
 }
 
 fn paint_head(edit paint: shapes.Paint, spot: Vec2) {

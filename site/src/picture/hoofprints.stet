@@ -25,10 +25,12 @@ pub fn Hoofprints.print_at(self, place: Vec2, light: Light) -> F32 {
   scaled = place * cells_per_meter
   (column, row) = (scaled.x.to_int_clamped(0, 999), scaled.y.to_int_clamped(0, 999))
   mark = @marks.load(column, row)
-  seed = (row * 1000 + column) * 2
+  seed = (row * 1000 + column) * 3
   middle = vec2(random(seed), random(seed + 1)) * 0.4 + 0.3
   spot = shapes.facing(scaled.map(fract) - middle, direction(mark.g * F32(tau)))
   outside = shapes.oval(vec2(spot.x, spot.y.abs() - 0.12 + spot.x * 0.15), vec2(0.24, 0.085))
-  light.coverage(outside / cells_per_meter) * saturate(mark.r * 255)
-    * smoothstep(0.2, 0.1, light.pixel)
+
+  // Most light prints are faint, or a well-trodden slope would show the grid of cells.
+  depth = saturate(mark.r * 255) * saturate(random(seed + 2).powi(5) + mark.r * 4)
+  light.coverage(outside / cells_per_meter) * depth * smoothstep(0.2, 0.1, light.pixel)
 }

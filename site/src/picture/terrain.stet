@@ -48,7 +48,7 @@ fn summit(farm: Size) -> Vec2 { Farm.all[farm].summit.meters().to_f32() }
 fn pen(farm: Size) -> Vec2 { Farm.all[farm].pen.meters().to_f32() }
 
 fn height_at(place: Vec2) -> F32 {
-  warped = place + (vec2(noise(place * 0.021), noise(place * 0.021 + 40)) - 0.5) * 30
+  warped = place + (vec2(noise(place * 0.021), noise(place * 0.021 + 40)) - 0.5) * 16
   var hills: F32 = 0
   for top in summits { hills += exp(-(warped - top).length_squared() / 2300) }
   hills * 26

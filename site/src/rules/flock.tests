@@ -89,3 +89,16 @@ test "at dawn each farm has 400 ewes and 100 lambs, and all are out on the hill"
   expect flock.sheep.all(one => pens.pen_at(one.body.at) is none)
   expect flock.sheep.all(one => walls.is_clear(layout.boundary(), one.body.at, at(200.0, 112.0)))
 }
+
+test "two streams that meet head on between walls pass each other" {
+  var flock = Flock()
+  for k in 0..240 {
+    (along, across) = (F64(k / 8) * 1.8, 62.0 + F64(k % 8) * 1.8)
+    flock.add_ewe(:yellow, Farm.yellow.summit, at(136.0 - along, across), F64(k) / 240.0)
+    flock.add_ewe(:red, Farm.red.summit, at(140.0 + along, across), F64(k) / 240.0)
+  }
+
+  for edit one in flock.sheep { one.unrest_ticks = 700 }
+  leave_alone(edit flock, Moor(), 35)
+  expect flock.sheep.count(one => (one.birth.farm == :red) == (one.body.at.x < 138_000)) > 430
+}

@@ -95,7 +95,7 @@ fn Sheep.reacting(
 // lamb is ever kept from its mother.
 fn Sheep.walk(edit self, moor: Moor, company: Company, seconds: F64) {
   wanted = steering.wanted_velocity(self, moor, company, seconds)
-  moved = @body.moved(moor.walls, wanted, steering.jostling(self, company))
+  moved = @body.moved(moor.walls, wanted, steering.jostling(self, company, wanted))
   is_turned_back = not @is_lamb() and @is_in_own_pen() and not pens.holds(@birth.farm, moved.at)
   @body = if is_turned_back { @body.halted() } else { moved }
 }

@@ -25,10 +25,19 @@ pub fn wanted_velocity(sheep: Sheep, moor: Moor, company: Company, seconds: F64)
   }
 }
 
-// A frightened sheep gives up her elbow room, and only minds being squashed.
-pub fn jostling(sheep: Sheep, company: Company) -> Vector {
-  fussiness = if sheep.intent is :go_home | :settle { 0.6 } else { 0.0 }
-  at_most(company.shove * 9.0, gallop) + company.elbow * fussiness
+// A frightened sheep gives up her elbow room, and only minds being squashed. One who's going home
+// steps to the right of anyone in her way, so that two streams can pass without jamming.
+pub fn jostling(sheep: Sheep, company: Company, wanted: Vector) -> Vector {
+  at_most(company.shove * 10.0, gallop) + match sheep.intent {
+    :go_home => company.elbow * 0.6 + sidestep(sheep.body.velocity, wanted)
+    :settle => company.elbow * 0.6
+    :follow_mother(_) | :flee(_) | :huddle => vec2(0.0, 0.0)
+  }
+}
+
+fn sidestep(velocity: Vector, wanted: Vector) -> Vector {
+  headway = velocity.dot(wanted) / max(wanted.length_squared(), 0.01)
+  wanted.perpendicular() * (1.0 - headway * 1.5).clamp(0.0, 1.0)
 }
 
 fn following(lamb: Sheep, mother: Point) -> Vector {
@@ -43,7 +52,7 @@ fn fleeing(sheep: Sheep, threat: Threat) -> Vector {
 // She makes for the middle of her neighbors, and runs the way that they're running.
 fn crowding(sheep: Sheep, company: Company) -> Vector {
   panic = F64(sheep.fear) / F64(terror)
-  at_most(company.to_middle * 1.6, 2.2 + 2.0 * panic) + company.flow * 0.55
+  at_most(company.to_middle * 1.6, 2.0 + 1.5 * panic) + company.flow * 0.55
 }
 
 // Her own shepherd's call draws a frightened sheep to the gate, if she's in front of it.
