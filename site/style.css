@@ -69,10 +69,17 @@ canvas { position: absolute; width: 100%; height: 100%; touch-action: none; curs
 .row-title { white-space: nowrap; }
 .toasts { --toasts-inset: auto 1rem 9rem auto; }
 
+@media (max-width: 1270px) {
+  .scoreboard { gap: 0.5rem; font-size: 0.8rem; }
+  .scoreboard li { padding: 0 0.4rem; }
+  .scoreboard .rest { font-size: 0.68rem; }
+  .scoreboard strong + small { position: absolute; clip-path: inset(50%); }
+}
+
 /* A narrow screen shows only each farm's color and how many are penned. */
 @media (max-width: 960px) {
   .scoreboard { flex-wrap: wrap; justify-content: space-between; gap: 0; height: 92px; }
   .scoreboard ul { flex-basis: 100%; order: 1; }
-  .scoreboard li { flex-wrap: nowrap; justify-content: start; padding: 0; border: none; }
+  .scoreboard li { flex-wrap: nowrap; justify-content: start; padding: 0; border: none; font-size: 1rem; }
   .scoreboard small, .farm span { position: absolute; clip-path: inset(50%); }
 }

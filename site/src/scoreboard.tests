@@ -49,3 +49,9 @@ test "the page fits a phone" {
     expect box.x >= 0.0 and box.x + box.width <= 360.0 and box.y + box.height <= 700.0
   }
 }
+
+test "each farm's name and count stay on one line in a small window" {
+  tab = open_tab("/")
+  tab.resize(each(970, 1280), 700)
+  expect tab.bounding_boxes(css("li")).all(box => box.height < 45.0)
+}

@@ -60,7 +60,10 @@ fn Fleece.color_at(self, place: Vec2, light: Light) -> Rgba {
 
   // Wool scatters light, so a sheep is never as dark as the ground beside her.
   paint.lit_by(
-    light.on(place, (@at - place) * (0.4 / @size)) * 0.5 + light.sky.haze() * 0.55 + 0.06
+    light.on(place, (@at - place) * (0.4 / @size)) * 0.5
+      + light.sky.haze() * 0.55
+      + 0.06
+      + light.sky.night * 0.2
   )
 }
 
