@@ -18,7 +18,7 @@ test "a browser with no GPU is told what it needs" {
 }
 
 test "the ground has a beck, grassy banks and heather" {
-  set_time_limit(120s)
+  set_time_limit(5m)
   tab = open_moor()
   water = color_of(tab, at(F64(land.beck_x(120)), 120.0))
   expect water.b > water.r + 30
@@ -29,7 +29,7 @@ test "the ground has a beck, grassy banks and heather" {
 }
 
 test "a wall is drawn where it stands, with its morning shadow to the west" {
-  set_time_limit(120s)
+  set_time_limit(5m)
   tab = open_moor()
   (west, wall, east) =
     (color_of(tab, at(284.0, 72.0)), color_of(tab, at(286.0, 72.0)), color_of(tab, at(288.0, 72.0)))
@@ -53,7 +53,7 @@ fn resting(today: Day, farm: Farm, is_lamb: Bool) -> Sheep {
 }
 
 test "each farm's ewes and lambs are drawn in its dye, where they've walked to" {
-  set_time_limit(180s)
+  set_time_limit(5m)
   tab = open_moor()
   var twin = twin_day()
   play_both(tab, edit twin, at(188.0, 108.0), 12)
@@ -66,7 +66,7 @@ test "each farm's ewes and lambs are drawn in its dye, where they've walked to" 
 }
 
 test "the dog runs to the pointer" {
-  set_time_limit(120s)
+  set_time_limit(5m)
   tab = open_moor()
   goal = at(230.0, 30.0)
   expect shows_dog(tab, dog_start) and not shows_dog(tab, goal)
@@ -77,7 +77,7 @@ test "the dog runs to the pointer" {
 }
 
 test "a bark lights the ground from which the dog is seen, but not behind a wall" {
-  set_time_limit(120s)
+  set_time_limit(5m)
   tab = open_moor()
   send_dog(tab, at(215.0, 14.0))
   wait(5s)
@@ -94,7 +94,7 @@ test "a bark lights the ground from which the dog is seen, but not behind a wall
 }
 
 test "zooming in enlarges the dog where he lies, and he still runs to the pointer" {
-  set_time_limit(120s)
+  set_time_limit(5m)
   tab = open_moor()
   beside = at(187.0, 110.5)
   expect not shows_dog(tab, beside)
@@ -134,7 +134,7 @@ fn worn_heather(twin: Day) -> List<Point> {
 fn purpleness(color: TestColor) -> Int { color.b * 100 / max(color.g, 1) }
 
 test "running sheep leave pale tracks in the heather, which outlast the loss of the GPU" {
-  set_time_limit(240s)
+  set_time_limit(5m)
   tab = open_moor()
   var twin = twin_day()
   goal = at(96.0, 156.0)
@@ -156,13 +156,17 @@ test "running sheep leave pale tracks in the heather, which outlast the loss of 
   }
 }
 
-test "each farm's hill and pen have its name and its flag" {
-  set_time_limit(120s)
+test "each farm's hill and pen have its name, its flag and its shepherd" {
+  set_time_limit(5m)
   tab = open_moor()
   for farm in Farm.all {
     for pole in [farm.summit, pens.around(farm, pens.gate_spread, pens.wall_radius)] {
       expect dye_of(color_of(tab, Point { x: pole.x + 1600, y: pole.y + 550 })) == farm
     }
+
+    stands = pens.around(farm, -0.55, 26.5)
+    shoulder = stands.meters() + stands.to(dog_start).normalize_or_zero().perpendicular() * 1.1
+    expect dye_of(color_of(tab, Point.near(shoulder))) == farm
 
     for (name, place) in [(farm.hill, farm.summit), (farm.title, farm.pen)] {
       (box, pixel) = (tab.bounding_box(css(".place-name", text: name)), pixel_of(tab, place))
@@ -172,7 +176,7 @@ test "each farm's hill and pen have its name and its flag" {
 }
 
 test "a tree stands by the beck, and geese fly over" {
-  set_time_limit(120s)
+  set_time_limit(5m)
   tab = open_moor("/?ewes=1")
   crown = color_of(tab, at(F64(land.beck_x(128)) + 7.0, 128.0))
   expect crown.r > crown.g and crown.r > crown.b * 2

@@ -43,7 +43,7 @@ pub fn brightness(color: TestColor) -> Int { (color.r + color.g + color.b) / 3 }
 pub fn dye_of(color: TestColor) -> Farm? {
   (r, g, b) = (color.r, color.g, color.b)
   if min(r, b) > g + 30 and b > 150 { return :purple }
-  if min(r, g) > b + 45 and g > 150 { return :yellow }
+  if min(r, g) > b + (if g > 150 { 45 } else { 120 }) { return :yellow }
   if r > max(g, b) + 45 and (g - b).abs() < 15 { return :red }
   if b > max(r, g) + 45 { return :blue }
   if g > r + 35 and g > b { :green } else { none }

@@ -16,6 +16,7 @@ import ./light { Light }
 import ./presence { Presence }
 import ./scenery { Scenery }
 import ./shadows { Caster }
+import ./shepherds { Shepherd }
 import ./sky { Sky }
 import ./stones
 import ./terrain { Terrain }
@@ -33,7 +34,7 @@ pub type Scene {
 }
 
 // Everything that moves, as it's posed for one frame.
-data Animals { flock: List<Fleece>, dog: Collie, skein: List<Goose> }
+data Figures { flock: List<Fleece>, dog: Collie, people: List<Shepherd>, skein: List<Goose> }
 
 pub fn Scene.new(day: Day) -> Scene {
   Scene { terrain: Terrain(), scenery: Scenery(day.moor.walls), prints: Hoofprints.of(day.tracks) }
@@ -48,21 +49,22 @@ pub fn Scene.draw(edit self, canvas: HTMLCanvasElement, view: Camera2d, day: Day
 
   var frame = Frame(canvas)
   light = Light(edit frame, sky, view, @terrain)
-  animals = Animals {
+  figures = Figures {
     flock: day.flock.sheep.map(sheep => Fleece.of(sheep, progress, sky.time)),
     dog: Collie.of(day.dog, day.moor.walls, progress, light),
+    people: shepherds.watching(@presence.at),
     skein: geese.skein(sky.time),
   }
 
-  shade = @draw_shadows(edit frame, animals.casters(), light)
-  frame.render_to_screen(black, (edit pass) => @draw_layers(edit pass, day, animals, shade, light))
+  shade = @draw_shadows(edit frame, figures.casters(), light)
+  frame.render_to_screen(black, (edit pass) => @draw_layers(edit pass, day, figures, shade, light))
 }
 
 fn Scene.draw_layers(
   self,
   edit pass: RenderPass,
   day: Day,
-  animals: Animals,
+  figures: Figures,
   shade: Texture,
   light: Light,
 ) {
@@ -71,21 +73,25 @@ fn Scene.draw_layers(
   holdings.draw(edit pass, day.counts, @terrain, light)
   @presence.draw(edit pass, day.moor.walls, light)
   stones.draw(edit pass, @scenery.stones, light)
-  fleeces.draw(edit pass, gpu.Buffer.of(animals.flock), light)
+  fleeces.draw(edit pass, gpu.Buffer.of(figures.flock), light)
+  shepherds.draw(edit pass, gpu.Buffer.of(figures.people), light)
   flags.draw(edit pass, @scenery.flags, light)
   trees.draw(edit pass, @scenery.boughs, light)
 
   // The dog goes over the trees, so that the player never loses him.
-  animals.dog.draw(edit pass, light)
-  geese.draw(edit pass, gpu.Buffer.of(animals.skein), light)
+  figures.dog.draw(edit pass, light)
+  geese.draw(edit pass, gpu.Buffer.of(figures.skein), light)
   pass.fill_with_alpha(
     :alpha,
     pixel => light.sky.haze().with_alpha(light.mist(pixel.position_2d())),
   )
 }
 
-fn Animals.casters(self) -> List<Caster> {
-  @flock.map(sheep => sheep.caster()) + @dog.casters() + @skein.map(goose => goose.caster())
+fn Figures.casters(self) -> List<Caster> {
+  @flock.map(sheep => sheep.caster())
+    + @dog.casters()
+    + @people.map(shepherd => shepherd.caster())
+    + @skein.map(goose => goose.caster())
 }
 
 // A new print is under its sheep for a few ticks, so the tracks needn't be sent at every one.
