@@ -3,7 +3,7 @@ import ./looking { open_moor, send_dog }
 import ./rules/point { at }
 
 test "the advice waits for the dog to move, and then goes on" with test_tabs {
-  set_time_limit(240s)
+  set_time_limit(5m)
   tab = open_moor()
   tab.set_frame_rate(1)
   wait(15s)

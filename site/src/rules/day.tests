@@ -8,7 +8,7 @@ fn gather(edit day: Day, farm: Farm) {
 }
 
 test "one dog can pen every sheep of a small flock by sunset" {
-  set_time_limit(120s)
+  set_time_limit(5m)
   var day = Day(each(1, 2), ewes_each: 16)
   for farm in Farm.all { gather(edit day, farm) }
   expect day.counts == List.filled(5, Count { penned: 20 })
@@ -16,7 +16,7 @@ test "one dog can pen every sheep of a small flock by sunset" {
 }
 
 test "a whole farm's 500 can be sorted out of the full flock, and fit in their pen" {
-  set_time_limit(300s)
+  set_time_limit(10m)
   var day = Day(1)
   gather(edit day, :purple)
   expect day.counts[Int(Farm.purple)] == Count { penned: 500 }

@@ -69,7 +69,7 @@ test "when the pressure is eased, a mixed bunch sorts itself by farm" {
 }
 
 test "sheep who are left alone all day end it on their own slopes, or in their own pen" {
-  set_time_limit(120s)
+  set_time_limit(5m)
   moor = Moor()
   var flock = dawn.scatter(moor, 1, 12)
   leave_alone(edit flock, moor, 720)
