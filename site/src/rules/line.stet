@@ -71,10 +71,15 @@ pub proof fn lines_that_share_a_place_meet(first: Line, second: Line, a: Int, b:
   require share_a_place(first, second, a, b, whole)
   claim first.meets(second)
 
+  // The shared place is within the first line's bounds.
   mean_is_between(first.from.x, first.to.x, a, whole)
   mean_is_between(first.from.y, first.to.y, a, whole)
+
+  // It's within the second's too, so their bounds overlap.
   mean_is_between(second.from.x, second.to.x, b, whole)
   mean_is_between(second.from.y, second.to.y, b, whole)
+
+  // Nor can either line lie wholly to one side of the other.
   is_not_to_one_side(first, second, a, b, whole)
   is_not_to_one_side(second, first, b, a, whole)
 }
