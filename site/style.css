@@ -13,7 +13,9 @@ canvas { position: absolute; width: 100%; height: 100%; touch-action: none; curs
   letter-spacing: 0.04em;
   white-space: nowrap;
   color: #fff8e8;
-  text-shadow: 0 0 2px #000, 0 0 4px #000, 0 0 8px #000;
+  padding: 0.05em 0.55em;
+  border-radius: 1em;
+  background: #1c1712a0;
   pointer-events: none;
   user-select: none;
 }
