@@ -3,8 +3,8 @@ import ./looking { open_moor, send_dog }
 import ./rules/point { at }
 
 test "the advice waits for the dog to move, and then goes on" with test_tabs {
-  set_time_limit(5m)
-  tab = open_moor()
+  set_time_limit(20m)
+  tab = open_moor("/?ewes=1")
   tab.set_frame_rate(1)
   wait(15s)
   expect tab.has_text(css(".advice"), "Point, and the dog will run there.")

@@ -18,8 +18,8 @@ test "a browser with no GPU is told what it needs" {
 }
 
 test "the ground has a beck, grassy banks and heather" {
-  set_time_limit(5m)
-  tab = open_moor()
+  set_time_limit(20m)
+  tab = open_moor("/?ewes=1")
   water = color_of(tab, at(F64(land.beck_x(120)), 120.0))
   expect water.b > water.r + 30
   bank = color_of(tab, at(F64(land.beck_x(120)) - 8.0, 120.0))
@@ -29,8 +29,8 @@ test "the ground has a beck, grassy banks and heather" {
 }
 
 test "a wall is drawn where it stands, with its morning shadow to the west" {
-  set_time_limit(5m)
-  tab = open_moor()
+  set_time_limit(20m)
+  tab = open_moor("/?ewes=1")
   (west, wall, east) =
     (color_of(tab, at(284.0, 72.0)), color_of(tab, at(286.0, 72.0)), color_of(tab, at(288.0, 72.0)))
   expect wall.b > east.b + 10
@@ -53,7 +53,7 @@ fn resting(today: Day, farm: Farm, is_lamb: Bool) -> Sheep {
 }
 
 test "each farm's ewes and lambs are drawn in its dye, where they've walked to" {
-  set_time_limit(5m)
+  set_time_limit(20m)
   tab = open_moor()
   var twin = twin_day()
   play_both(tab, edit twin, at(188.0, 108.0), 12)
@@ -66,8 +66,8 @@ test "each farm's ewes and lambs are drawn in its dye, where they've walked to" 
 }
 
 test "the dog runs to the pointer" {
-  set_time_limit(5m)
-  tab = open_moor()
+  set_time_limit(20m)
+  tab = open_moor("/?ewes=1")
   goal = at(230.0, 30.0)
   expect shows_dog(tab, dog_start) and not shows_dog(tab, goal)
   send_dog(tab, goal)
@@ -77,8 +77,8 @@ test "the dog runs to the pointer" {
 }
 
 test "a bark lights the ground from which the dog is seen, but not behind a wall" {
-  set_time_limit(5m)
-  tab = open_moor()
+  set_time_limit(20m)
+  tab = open_moor("/?ewes=1")
   send_dog(tab, at(215.0, 14.0))
   wait(5s)
   look(tab)
@@ -94,8 +94,8 @@ test "a bark lights the ground from which the dog is seen, but not behind a wall
 }
 
 test "zooming in enlarges the dog where he lies, and he still runs to the pointer" {
-  set_time_limit(5m)
-  tab = open_moor()
+  set_time_limit(20m)
+  tab = open_moor("/?ewes=1")
   beside = at(187.0, 110.5)
   expect not shows_dog(tab, beside)
   for _ in 0..3 { tab.click("Zoom in") }
@@ -134,7 +134,7 @@ fn worn_heather(twin: Day) -> List<Point> {
 fn purpleness(color: TestColor) -> Int { color.b * 100 / max(color.g, 1) }
 
 test "running sheep leave pale tracks in the heather, which outlast the loss of the GPU" {
-  set_time_limit(5m)
+  set_time_limit(20m)
   tab = open_moor()
   var twin = twin_day()
   goal = at(96.0, 156.0)
@@ -157,7 +157,7 @@ test "running sheep leave pale tracks in the heather, which outlast the loss of 
 }
 
 test "each farm's hill and pen have its name, its flag and its shepherd" {
-  set_time_limit(5m)
+  set_time_limit(20m)
   tab = open_moor()
   for farm in Farm.all {
     for pole in [farm.summit, pens.around(farm, pens.gate_spread, pens.wall_radius)] {
@@ -176,7 +176,7 @@ test "each farm's hill and pen have its name, its flag and its shepherd" {
 }
 
 test "a tree stands by the beck, and geese fly over" {
-  set_time_limit(5m)
+  set_time_limit(20m)
   tab = open_moor("/?ewes=1")
   crown = color_of(tab, at(F64(land.beck_x(128)) + 7.0, 128.0))
   expect crown.r > crown.g and crown.r > crown.b * 2

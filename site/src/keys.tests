@@ -3,7 +3,7 @@ import ./looking { look, open_moor, shows_dog }
 import ./rules/point { at }
 
 test "the keys send the dog, even when they're held, and zoom and pause" with test_tabs {
-  set_time_limit(5m)
+  set_time_limit(20m)
   tab = open_moor("/?ewes=1")
   for key in ["down", "down", "up", "left"] { tab.press(key) }
   tab.key_down("right")

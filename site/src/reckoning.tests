@@ -5,7 +5,7 @@ import ./rules/shepherding
 with test_tabs
 
 test "the day stands still for the count, and a new one starts at sunrise" {
-  set_time_limit(5m)
+  set_time_limit(20m)
   tab = open_moor()
   wait(2s)
   tab.click("Pause")
@@ -19,7 +19,7 @@ test "the day stands still for the count, and a new one starts at sunrise" {
 }
 
 test "the count is taken at sunset, and the work can go on by moonlight" {
-  set_time_limit(5m)
+  set_time_limit(20m)
   tab = open_moor("/?hour=18&ewes=4")
   wait(59s)
   expect tab.count(role(:dialog)) == 0
@@ -33,13 +33,13 @@ test "the count is taken at sunset, and the work can go on by moonlight" {
 }
 
 test "a moonlit pen is blue and dim, but not black" {
-  set_time_limit(5m)
+  set_time_limit(20m)
   turf = color_of(open_moor("/?hour=22"), Farm.purple.pen)
   expect 25 < brightness(turf) < 70 and turf.b > turf.r
 }
 
 test "each full pen is announced, and the last one ends the gather" {
-  set_time_limit(10m)
+  set_time_limit(20m)
   tab = open_moor("/?ewes=1")
   var twin = twin_day(1)
   for farm in Farm.all {

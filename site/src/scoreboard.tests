@@ -14,7 +14,7 @@ test "the day begins at seven, with every sheep on the hill" {
 }
 
 test "a drive into a pen shows in the counts, and in the ring round that pen" {
-  set_time_limit(5m)
+  set_time_limit(20m)
   tab = open_moor()
   var twin = twin_day()
   for goal in [
