@@ -1,9 +1,12 @@
-// What each sheep feels of the others round her.
+// What each sheep feels of the others round her. She feels nothing of one who's behind a wall, or
+// she'd be moved by a dog whom only the other can see.
 import vectors { vec2 }
 import ./body { Body }
+import ./bunch { Bunch, Group }
 import ./cells { Cells }
 import ./pens
 import ./point { Point, Vector }
+import ./sight { Sight }
 
 // A calm sheep likes this many meters between herself and the next.
 const elbow_room = 3.0
@@ -23,29 +26,22 @@ pub data Company {
   flow: Vector = vec2(0.0, 0.0),
 }
 
-// The sums of some sheep's places and velocities.
-data Bunch {
-  weight: F64 = 0.0,
-  places: Vector = vec2(0.0, 0.0),
-  velocities: Vector = vec2(0.0, 0.0),
-}
-
-pub fn company_of(bodies: [Body]) -> List<Company> {
+pub fn company_of(bodies: [Body], sight: Sight) -> List<Company> {
   var company = List.filled(bodies.size, Company {})
-  feel_neighbors(bodies, edit company)
-  feel_flock(bodies, edit company)
+  feel_neighbors(bodies, sight, edit company)
+  feel_flock(bodies, sight, edit company)
   company
 }
 
 // Each sheep meets those who were put on the grid before her, so each pair meets once. The sheep in
 // a cell form a chain, which starts at `latest` and ends at -1.
-fn feel_neighbors(bodies: [Body], edit company: [Company]) {
+fn feel_neighbors(bodies: [Body], sight: Sight, edit company: [Company]) {
   var latest = List.filled(fine.count(), i32(-1)), earlier = List.filled(bodies.size, i32(-1))
   for one, body in bodies {
     fine.each_around(body.at, cell => {
       var other = latest[cell]
       while other >= 0 {
-        press_apart(bodies, edit company, one, other)
+        press_apart(bodies, sight, edit company, one, other)
         other = earlier[other]
       }
     })
@@ -54,9 +50,10 @@ fn feel_neighbors(bodies: [Body], edit company: [Company]) {
   }
 }
 
-fn press_apart(bodies: [Body], edit company: [Company], one: Size, other: Size) {
+fn press_apart(bodies: [Body], sight: Sight, edit company: [Company], one: Size, other: Size) {
   offset = bodies[other].at.to(bodies[one].at)
   if offset.length_squared() >= elbow_room * elbow_room { return }
+  if not sight.is_clear(bodies[one].at, bodies[other].at) { return }
 
   // Two sheep on the very same spot have to part one way or another.
   distance = offset.length()
@@ -69,41 +66,36 @@ fn press_apart(bodies: [Body], edit company: [Company], one: Size, other: Size) 
   company[other].elbow -= elbow
 }
 
-// Penned sheep are left out, or they'd draw those outside to the wall between them.
-fn feel_flock(bodies: [Body], edit company: [Company]) {
+// Penned sheep are left out, or they'd draw those outside in at the gate.
+fn feel_flock(bodies: [Body], sight: Sight, edit company: [Company]) {
   on_hill = bodies.map(body => pens.pen_at(body.at) is none)
-  var bunches = List.filled(coarse.count(), Bunch {})
+  var groups = List<Group?>.filled(coarse.count(), none)
   for k, body in bodies {
     if not on_hill[k] { continue }
-    bunches[coarse.index_of(body.at)].add(
-      Bunch { weight: 1.0, places: body.at.meters(), velocities: body.velocity },
-      1.0,
-    )
+    cell = coarse.index_of(body.at)
+    if edit groups[cell] is some(group) { group.add(body) } else { groups[cell] = Group(body) }
   }
 
   for k, body in bodies {
     if not on_hill[k] { continue }
-    nearby = bunch_around(bunches, body.at)
+    nearby = bunch_around(groups, sight, body.at)
+
+    // She counts herself, unless she's been put right on top of a wall.
+    if nearby.weight == 0.0 { continue }
     company[k].to_middle = nearby.places / nearby.weight - body.at.meters()
     company[k].flow = nearby.velocities / nearby.weight
   }
 }
 
-// A sheep's own cell is all within her reach, so this always has some weight.
-fn bunch_around(bunches: [Bunch], place: Point) -> Bunch {
+fn bunch_around(groups: [Group?], sight: Sight, place: Point) -> Bunch {
   var nearby = Bunch {}
   coarse.each_around(place, cell => {
-    bunch = bunches[cell]
-    if bunch.weight == 0.0 { return }
-    distance = (bunch.places / bunch.weight - place.meters()).length()
-    nearby.add(bunch, max(1.0 - (distance / flock_reach).powi(2), 0.0))
+    group = groups[cell] else return
+    seen = group.seen_from(place, sight)
+    if seen.weight == 0.0 { return }
+    distance = (seen.places / seen.weight - place.meters()).length()
+    nearby.add(seen, max(1.0 - (distance / flock_reach).powi(2), 0.0))
   })
 
   nearby
-}
-
-fn Bunch.add(edit self, other: Bunch, share: F64) {
-  @weight += other.weight * share
-  @places += other.places * share
-  @velocities += other.velocities * share
 }

@@ -1,18 +1,22 @@
+import random
 import ./farms { Farm }
 import ./point { at }
+import ./walls { Wall }
+
+fn in_the_open(bodies: [Body]) -> List<Company> { company_of(bodies, Sight([])) }
 
 test "sheep who overlap are shoved apart, even from the same spot" {
-  company = company_of([Body(at(200.0, 110.0), 1.0), Body(at(201.5, 110.0), 1.0)])
+  company = in_the_open([Body(at(200.0, 110.0), 1.0), Body(at(201.5, 110.0), 1.0)])
   expect company.map(felt => felt.shove) == [vec2(-0.5, 0.0), vec2(0.5, 0.0)]
 
-  stacked = company_of([Body(at(200.0, 110.0), 1.0), Body(at(200.0, 110.0), 1.0)])
+  stacked = in_the_open([Body(at(200.0, 110.0), 1.0), Body(at(200.0, 110.0), 1.0)])
   expect stacked.map(felt => felt.shove) == [vec2(-2.0, 0.0), vec2(2.0, 0.0)]
 }
 
 test "the grid finds the same neighbors as trying every pair" (spots: Set<(u8, u8)>) {
   var bodies = List<Body>()
   for (x, y) in spots { bodies.push(Body(at(F64(x) * 0.07, F64(y) * 0.07), 0.8)) }
-  for k, felt in company_of(bodies) {
+  for k, felt in in_the_open(bodies) {
     var elbow = vec2(0.0, 0.0)
     for other in bodies {
       offset = other.at.to(bodies[k].at)
@@ -25,12 +29,40 @@ test "the grid finds the same neighbors as trying every pair" (spots: Set<(u8, u
 
 test "a sheep feels where those nearby are and how they're moving, but not those far off" {
   runner = Body { ..Body(at(206.0, 110.0), 0.8), velocity: vec2(0.0, 4.0) }
-  company = company_of([Body(at(202.0, 110.0), 0.8), runner, Body(at(240.0, 110.0), 0.8)])
+  company = in_the_open([Body(at(202.0, 110.0), 0.8), runner, Body(at(240.0, 110.0), 0.8)])
   expect company[0].to_middle == vec2(2.0, 0.0) and company[0].flow == vec2(0.0, 2.0)
   expect company[2] == Company {}
 }
 
 test "the sheep in a pen don't draw one who's outside its wall" {
   (inside, outside) = (pens.around(Farm.red, 3.0, 19.0), pens.around(Farm.red, 3.0, 24.0))
-  expect company_of([Body(inside, 0.8), Body(outside, 0.8)]) == [Company {}, Company {}]
+  expect in_the_open([Body(inside, 0.8), Body(outside, 0.8)]) == [Company {}, Company {}]
+}
+
+// These are on a grid of half meters, so that some sheep are in line with a wall, or on top of it.
+fn spot_in_field(edit rng: random.Rng) -> Point {
+  at(240.0 + F64(rng.below(50)) / 2.0, 60.0 + F64(rng.below(50)) / 2.0)
+}
+
+test "a sheep feels just what she would if those behind a wall weren't there" (seed: Int) {
+  var rng = random.new(seed)
+  stone = [Wall.through(List.filled_by(3, _ => spot_in_field(edit rng)))]
+  bodies = List.filled_by(60, k => {
+    Body { ..Body(spot_in_field(edit rng), 1.0), velocity: point.direction(F64(k)) }
+  })
+
+  company = company_of(bodies, Sight(stone))
+  for k in 0..bodies.size by 6 {
+    eye = bodies[k]
+    seen = bodies.filter(other => walls.is_clear(stone, eye.at, other.at))
+
+    // One who's on top of a wall sees nobody, not even herself.
+    expect company[k] == (seen.find(eye).map(number => in_the_open(seen)[number]) else Company {})
+  }
+}
+
+test "a sheep who's put on top of a wall feels nobody" {
+  sight = Sight([Wall.through([at(200.0, 100.0), at(200.0, 120.0)])])
+  bodies = [Body(at(200.0, 110.0), 1.0), Body(at(201.0, 110.0), 1.0)]
+  expect company_of(bodies, sight) == [Company {}, Company {}]
 }

@@ -65,7 +65,7 @@ pub fn Flock.step(edit self, moor: Moor, dog: Dog, seconds: F64) {
     }
   }
 
-  company = crowd.company_of(@sheep.map(one => one.body))
+  company = crowd.company_of(@sheep.map(one => one.body), moor.sight)
   @sheep = List.filled_by(@sheep.size, k => {
     mother = @sheep[k].birth.mother.map(number => @sheep[number].body.at)
     @sheep[k].next(moor, dog, mother, company[k], seconds)

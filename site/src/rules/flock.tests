@@ -1,6 +1,7 @@
 import vectors { vec2 }
 import ./dawn
 import ./layout
+import ./mind
 import ./pace { tick_seconds, ticks_per_second }
 import ./pens
 import ./point { at, direction }
@@ -101,4 +102,24 @@ test "two streams that meet head on between walls pass each other" {
   for edit one in flock.sheep { one.unrest_ticks = 700 }
   leave_alone(edit flock, Moor(), 35)
   expect flock.sheep.count(one => (one.birth.farm == :red) == (one.body.at.x < 138_000)) > 430
+}
+
+test "a frightened ewe doesn't run with those who flee on the far side of a wall" {
+  var with_dog = Flock()
+  with_dog.add_ewe(:blue, Farm.blue.summit, at(282.0, each(121.0, 123.0)), 0.5)
+  with_dog.sheep[0].fear = mind.terror
+  for k in 0..20 {
+    place = at(278.0 + F64(k % 5) * 2.0, 118.3 - F64(k / 5) * 2.0)
+    with_dog.add_ewe(:green, Farm.green.summit, place, 0.5)
+  }
+
+  moor = Moor()
+  var without_dog = copy with_dog
+  for tick in 0..ticks_per_second {
+    with_dog.step(moor, Dog(at(276.0, 117.0)), F64(tick) * tick_seconds)
+    without_dog.step(moor, Dog(at(0.0, 0.0)), F64(tick) * tick_seconds)
+  }
+
+  expect with_dog.sheep.count(one => one.is_frightened()) > 15
+  expect with_dog.sheep[0] == without_dog.sheep[0]
 }

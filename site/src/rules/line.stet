@@ -6,6 +6,15 @@ pub data Line { from: Point, to: Point }
 // An upright rectangle, with its edges.
 pub data Bounds { left: Easting, top: Southing, right: Easting, bottom: Southing }
 
+pub fn Bounds.of(place: Point) -> Bounds {
+  Bounds { left: place.x, top: place.y, right: place.x, bottom: place.y }
+}
+
+// The part of the moor that's up to `reach` meters each way from a place.
+pub fn Bounds.around(place: Point, reach: F64) -> Bounds {
+  Line { from: Point.near(place.meters() - reach), to: Point.near(place.meters() + reach) }.bounds()
+}
+
 pub fn Line.bounds(self) -> Bounds {
   Bounds {
     left: min(@from.x, @to.x),
@@ -13,6 +22,10 @@ pub fn Line.bounds(self) -> Bounds {
     right: max(@from.x, @to.x),
     bottom: max(@from.y, @to.y),
   }
+}
+
+pub fn Bounds.holds(self, place: Point) -> Bool {
+  @left <= place.x <= @right and @top <= place.y <= @bottom
 }
 
 pub fn Bounds.overlaps(self, other: Bounds) -> Bool {
@@ -42,11 +55,38 @@ fn Line.has_to_one_side(self, other: Line) -> Bool {
   (first > 0 and second > 0) or (first < 0 and second < 0)
 }
 
+// Whether the span between `a` and `b` misses the one between `c` and `d`. A page does this much
+// faster than it makes two Bounds.
+fn are_apart(a: Int, b: Int, c: Int, d: Int) -> Bool {
+  max(a, b) < min(c, d) or max(c, d) < min(a, b)
+}
+
 // Lines that only touch count as meeting, so nothing slips through the joint between two of them.
 pub fn Line.meets(self, other: Line) -> Bool {
-  @bounds().overlaps(other.bounds())
+  not are_apart(@from.x, @to.x, other.from.x, other.to.x)
+    and not are_apart(@from.y, @to.y, other.from.y, other.to.y)
     and not @has_to_one_side(other)
     and not other.has_to_one_side(self)
+}
+
+// The side of the line that all of an area is on, as 1 or -1. It's 0 if there's no such side.
+fn Line.side_of_area(self, area: Bounds) -> Int {
+  (across, down) = (@to.x - @from.x, @to.y - @from.y)
+
+  // Both of these are doubled, which keeps them whole.
+  middle =
+    across * (area.top + area.bottom - 2 * @from.y) - down * (area.left + area.right - 2 * @from.x)
+  spread = across.abs() * (area.bottom - area.top) + down.abs() * (area.right - area.left)
+  if middle > spread { 1 } else if middle < -spread { -1 } else { 0 }
+}
+
+// This is `meets` for all the lines from an eye to an area at once. If it's false, none meets it.
+pub fn Line.may_hide(self, eye: Point, area: Bounds) -> Bool {
+  if are_apart(@from.x, @to.x, min(eye.x, area.left), max(eye.x, area.right)) { return false }
+  if are_apart(@from.y, @to.y, min(eye.y, area.top), max(eye.y, area.bottom)) { return false }
+  if @side_of(eye) * @side_of_area(area) > 0 { return false }
+  (first, second) = (Line { from: eye, to: @from }, Line { from: eye, to: @to })
+  first.side_of_area(area) * second.side_of_area(area) <= 0
 }
 
 // The shortest offset from the line to a place, in meters.

@@ -2,15 +2,20 @@
 import ./farms { Farm }
 import ./layout
 import ./point { Point, Vector }
+import ./sight { Sight }
 import ./trods { Trods }
 import ./walls { Wall }
 
-pub type Moor { pub readonly walls: List<Wall>, homeward: List<Trods> }
+pub type Moor { pub readonly walls: List<Wall>, pub readonly sight: Sight, homeward: List<Trods> }
 
 pub fn Moor.new() -> Moor {
   stone = layout.all_walls()
   going = trods.going(stone)
-  Moor { walls: stone, homeward: Farm.all.map(farm => Trods.toward(farm.summit, going)) }
+  Moor {
+    walls: stone,
+    sight: Sight(stone),
+    homeward: Farm.all.map(farm => Trods.toward(farm.summit, going)),
+  }
 }
 
 // From hard against a wall, where there's no trod, the way home begins with a step away from it.

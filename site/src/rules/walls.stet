@@ -61,12 +61,7 @@ pub fn clearance(walls: [Wall], place: Point, reach: F64) -> F64 {
 
 // Visits every stretch that's within `reach` meters, and perhaps a few that are a little farther.
 pub fn each_stretch_near(walls: [Wall], place: Point, reach: F64, visit: fn(Line)) {
-  diagonal = Line {
-    from: Point.near(place.meters() - reach),
-    to: Point.near(place.meters() + reach),
-  }
-
-  around = diagonal.bounds()
+  around = Bounds.around(place, reach)
   for wall in walls {
     if not wall.bounds.overlaps(around) { continue }
     for stretch in wall.stretches {
