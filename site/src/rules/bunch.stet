@@ -4,6 +4,7 @@ import ./body { Body }
 import ./line { Bounds }
 import ./point { Point, Vector }
 import ./sight { Sight }
+import ./walls { stand_between }
 
 // The sums of some sheep's places and velocities.
 pub data Bunch {
@@ -26,7 +27,14 @@ pub fn Bunch.add(edit self, other: Bunch, share: F64) {
   @velocities += other.velocities * share
 }
 
+spec fn bunch_of(bodies: [Body]) -> Bunch {
+  last = bodies.last() else return Bunch {}
+  bunch_of(bodies[..bodies.size - 1]).and_one(last)
+}
+
 pub type Group { members: List<Body>, bounds: Bounds, whole: Bunch }
+  claim every member in @members { @bounds.holds(member.at) }
+  claim identical(@whole, bunch_of(@members))
 
 pub fn Group.new(first: Body) -> Group {
   Group { members: [first], bounds: Bounds.of(first.at), whole: Bunch {}.and_one(first) }
@@ -40,6 +48,11 @@ pub fn Group.add(edit self, body: Body) {
 
 // Those who can be seen from a place. They're only looked at one by one if a wall runs close by.
 pub fn Group.seen_from(self, eye: Point, sight: Sight) -> Bunch {
+  claim identical(
+    result,
+    bunch_of(@members.filter(one => not stand_between(sight.walls, eye, one.at))),
+  )
+
   if sight.is_in_plain_view(eye, @bounds) { return @whole }
   var seen = Bunch {}
   for member in @members {

@@ -7,6 +7,7 @@ import ./cells { Cells }
 import ./pens
 import ./point { Point, Vector }
 import ./sight { Sight }
+import ./walls { stand_between }
 
 // A calm sheep likes this many meters between herself and the next.
 const elbow_room = 3.0
@@ -51,6 +52,10 @@ fn feel_neighbors(bodies: [Body], sight: Sight, edit company: [Company]) {
 }
 
 fn press_apart(bodies: [Body], sight: Sight, edit company: [Company], one: Size, other: Size) {
+  claim if stand_between(sight.walls, bodies[one].at, bodies[other].at) {
+    identical(company, old company)
+  }
+
   offset = bodies[other].at.to(bodies[one].at)
   if offset.length_squared() >= elbow_room * elbow_room { return }
   if not sight.is_clear(bodies[one].at, bodies[other].at) { return }

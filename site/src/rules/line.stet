@@ -71,6 +71,10 @@ pub fn Line.meets(self, other: Line) -> Bool {
 
 // The side of the line that all of an area is on, as 1 or -1. It's 0 if there's no such side.
 fn Line.side_of_area(self, area: Bounds) -> Int {
+  claim every place: Point {
+    if area.holds(place) and result != 0 { @side_of(place) * result > 0 }
+  }
+
   (across, down) = (@to.x - @from.x, @to.y - @from.y)
 
   // Both of these are doubled, which keeps them whole.
@@ -82,6 +86,10 @@ fn Line.side_of_area(self, area: Bounds) -> Int {
 
 // This is `meets` for all the lines from an eye to an area at once. If it's false, none meets it.
 pub fn Line.may_hide(self, eye: Point, area: Bounds) -> Bool {
+  claim every place: Point {
+    if area.holds(place) and @meets(Line { from: eye, to: place }) { result }
+  }
+
   if are_apart(@from.x, @to.x, min(eye.x, area.left), max(eye.x, area.right)) { return false }
   if are_apart(@from.y, @to.y, min(eye.y, area.top), max(eye.y, area.bottom)) { return false }
   if @side_of(eye) * @side_of_area(area) > 0 { return false }

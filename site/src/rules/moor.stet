@@ -7,6 +7,7 @@ import ./trods { Trods }
 import ./walls { Wall }
 
 pub type Moor { pub readonly walls: List<Wall>, pub readonly sight: Sight, homeward: List<Trods> }
+  claim identical(@sight.walls, @walls)
 
 pub fn Moor.new() -> Moor {
   stone = layout.all_walls()

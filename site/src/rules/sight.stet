@@ -3,7 +3,7 @@
 import ./cells { Cells }
 import ./line { Bounds, Line }
 import ./point { Point }
-import ./walls { Wall }
+import ./walls { Wall, stand_between }
 
 const grid = Cells(8000)
 
@@ -13,9 +13,28 @@ const outlook_reach = 12.0
 // An area, and the stretches of wall that may enter it.
 data Outlook { area: Bounds, stretches: List<Line> }
 
+spec fn Outlook.misses_none_of(self, stone: [Wall]) -> Bool {
+  every wall in stone {
+    every stretch in wall.stretches {
+      if stretch.bounds().overlaps(@area) { @stretches.has(stretch) }
+    }
+  }
+}
+
+spec fn Outlook.adds_none_to(self, stone: [Wall]) -> Bool {
+  every stretch in @stretches {
+    any wall in stone { wall.stretches.has(stretch) }
+  }
+}
+
 pub type Sight { pub readonly walls: List<Wall>, outlooks: List<Outlook> }
+  claim every outlook in @outlooks {
+    outlook.misses_none_of(@walls) and outlook.adds_none_to(@walls)
+  }
 
 pub fn Sight.new(stone: [Wall]) -> Sight {
+  claim identical(result.walls, stone)
+
   Sight {
     walls: stone,
     outlooks: List.filled_by(grid.count(), cell => Outlook(stone, grid.middle_of(cell))),
@@ -23,6 +42,8 @@ pub fn Sight.new(stone: [Wall]) -> Sight {
 }
 
 fn Outlook.new(stone: [Wall], middle: Point) -> Outlook {
+  claim result.misses_none_of(stone) and result.adds_none_to(stone)
+
   area = Bounds.around(middle, outlook_reach)
   var stretches = List<Line>()
   for wall in stone {
@@ -35,6 +56,8 @@ fn Outlook.new(stone: [Wall], middle: Point) -> Outlook {
 }
 
 pub fn Sight.is_clear(self, eye: Point, place: Point) -> Bool {
+  claim result == not stand_between(@walls, eye, place)
+
   outlook = @outlooks[grid.index_of(eye)]
   is_nearby = outlook.area.holds(eye) and outlook.area.holds(place)
   if not is_nearby { return walls.is_clear(@walls, eye, place) }
@@ -44,6 +67,10 @@ pub fn Sight.is_clear(self, eye: Point, place: Point) -> Bool {
 
 // If this is true, every place in the area can be seen. If it's false, some may be hidden.
 pub fn Sight.is_in_plain_view(self, eye: Point, area: Bounds) -> Bool {
+  claim every place: Point {
+    if result and area.holds(place) { not stand_between(@walls, eye, place) }
+  }
+
   outlook = @outlooks[grid.index_of(eye)]
   outlook.area.holds(eye)
     and outlook.area.covers(area)
