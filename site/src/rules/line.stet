@@ -144,3 +144,91 @@ proof fn is_not_to_one_side(first: Line, second: Line, a: Int, b: Int, whole: In
   // The shared place is on neither side, and it's a weighted mean of the second line's ends.
   prove first.side_of(second.from) * (whole - b) + first.side_of(second.to) * b == 0
 }
+
+// Where two lines that meet do so, as the `a`, `b` and `whole` of `share_a_place`.
+spec fn meeting_of(first: Line, second: Line) -> (Int, Int, Int) {
+  (near, far) = (first.side_of(second.from), first.side_of(second.to))
+  if near != far {
+    return (second.side_of(first.from).abs(), near.abs(), (near - far).abs())
+  }
+
+  // Otherwise they're in line with each other, so one has an end of the other.
+  if first.bounds().holds(second.from) {
+    (part, whole) = first.way_along(second.from)
+    return (part, 0, whole)
+  }
+
+  if first.bounds().holds(second.to) {
+    (part, whole) = first.way_along(second.to)
+    return (part, whole, whole)
+  }
+
+  (part, whole) = second.way_along(first.from)
+  (0, part, whole)
+}
+
+// How far along the line one of its own places is, as a fraction.
+spec fn Line.way_along(self, place: Point) -> (Int, Int) {
+  if @from.x != @to.x { return ((place.x - @from.x).abs(), (@to.x - @from.x).abs()) }
+  ((place.y - @from.y).abs(), max((@to.y - @from.y).abs(), 1))
+}
+
+// Nor does `meets` find a crossing where there's none.
+pub proof fn lines_that_meet_share_a_place(first: Line, second: Line) {
+  require first.meets(second)
+
+  spec meeting = meeting_of(first, second)
+  claim share_a_place(first, second, meeting.0, meeting.1, meeting.2)
+
+  (near, far) = (first.side_of(second.from), first.side_of(second.to))
+  (start, end) = (second.side_of(first.from), second.side_of(first.to))
+  prove start - end == far - near
+  if near < far {
+    prove share_a_place(first, second, start, -near, far - near)
+  } else if near > far {
+    prove share_a_place(first, second, -start, near, near - far)
+  } else if first.bounds().holds(second.from) {
+    lies_along(first, second.from)
+  } else if first.bounds().holds(second.to) {
+    lies_along(first, second.to)
+  } else {
+    one_holds_an_end(first, second)
+    lies_along(second, first.from)
+  }
+}
+
+proof fn lies_along(line: Line, place: Point) {
+  require line.side_of(place) == 0 and line.bounds().holds(place)
+
+  spec way = line.way_along(place)
+  claim share_a_place(line, Line { from: place, to: place }, way.0, 0, way.1)
+}
+
+proof fn one_holds_an_end(first: Line, second: Line) {
+  require first.side_of(second.from) == 0 and first.side_of(second.to) == 0
+  require first.bounds().overlaps(second.bounds())
+  claim first.bounds().holds(second.from)
+    or first.bounds().holds(second.to)
+    or second.bounds().holds(first.from)
+
+  keeps_pace(first, second.from)
+  keeps_pace(first, second.to)
+}
+
+// On a slanting line, a place that's beyond an end across the moor is also beyond it down the moor.
+proof fn keeps_pace(line: Line, place: Point) {
+  require line.side_of(place) == 0
+
+  spec slant = sign(line.to.x - line.from.x) * sign(line.to.y - line.from.y)
+  claim if slant != 0 {
+    sign(place.y - line.from.y) == slant * sign(place.x - line.from.x)
+  }
+
+  claim if slant != 0 {
+    sign(place.y - line.to.y) == slant * sign(place.x - line.to.x)
+  }
+}
+
+spec fn sign(number: Int) -> Int {
+  if number > 0 { 1 } else if number < 0 { -1 } else { 0 }
+}
