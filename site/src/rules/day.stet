@@ -6,6 +6,7 @@ import ./flock { Flock }
 import ./moor { Moor }
 import ./pace { tick_seconds, ticks_per_second }
 import ./point { Point, at }
+import ./promises
 import ./tally { Count }
 import ./tracks { Tracks }
 
@@ -58,7 +59,16 @@ pub fn Day.new(
 
 // Moves everything on by one tick, with the dog heading for `goal`.
 pub fn Day.step(edit self, goal: Point) {
+  claim @ticks == old @ticks + 1 and identical(@moor, old @moor)
   claim @tracks.keeps_all_of(old @tracks)
+
+  // The sheep go by this day's own walls, and by the dog as he now stands.
+  spec before = old @flock.sheep
+  claim promises.every_sheep_is_kept(before, @flock.sheep)
+  claim promises.walls_and_pens_hold(before, @flock.sheep, @moor)
+  claim promises.an_unseen_dog_changes_nothing(before, @flock.sheep, @moor, @dog, @seconds())
+  claim promises.a_seen_dog_frightens(before, @flock.sheep, @moor, @dog)
+  claim promises.lambs_follow_their_mothers(before, @flock.sheep, @moor, @seconds())
 
   @ticks += 1
   @dog.step(goal)
@@ -67,7 +77,13 @@ pub fn Day.step(edit self, goal: Point) {
   @counts = tally.count_all(@flock.sheep)
 }
 
-pub fn Day.bark(edit self) { @dog.bark() }
+// A bark only changes the dog, so a sheep has to see him to mind it.
+pub fn Day.bark(edit self) {
+  claim identical(self, Day { ..old self, dog: @dog })
+  claim @dog.stance == :barking and @dog.at == old @dog.at
+
+  @dog.bark()
+}
 
 pub fn Day.seconds(self) -> F64 { F64(@ticks) * tick_seconds }
 

@@ -5,8 +5,8 @@ import ./dog { Dog }
 import ./farms { Farm }
 import ./moor { Moor }
 import ./point { Point }
+import ./promises
 import ./sheep { Birth, Sheep }
-import ./walls { stand_between }
 
 pub type Flock { pub readonly sheep: List<Sheep> }
   // Every lamb's mother is a ewe of this flock, and of the same farm.
@@ -32,38 +32,11 @@ pub fn Flock.add_lamb(edit self, mother: Size, at: Point, quirk: F64) {
 
 // Every sheep acts on where the others stood before the tick.
 pub fn Flock.step(edit self, moor: Moor, dog: Dog, seconds: F64) {
-  // No sheep appears, goes missing or changes her farm.
-  claim @sheep.size == old @sheep.size
-  claim every k, was in old @sheep { identical(@sheep[k].birth, was.birth) }
-  claim every farm: Farm {
-    @sheep.count(one => one.birth.farm == farm) == (old @sheep).count(one => one.birth.farm == farm)
-  }
-
-  // None passes through a wall, and no ewe leaves her own pen.
-  claim every k, was in old @sheep {
-    @sheep[k].body.at == was.body.at
-      or not stand_between(moor.walls, was.body.at, @sheep[k].body.at)
-  }
-
-  claim every k, was in old @sheep {
-    if was.is_in_own_pen() and not was.is_lamb() { @sheep[k].is_in_own_pen() }
-  }
-
-  // One who can't see the dog neither runs from him nor grows more afraid.
-  claim every k, was in old @sheep {
-    if stand_between(moor.walls, was.body.at, dog.at) {
-      @sheep[k].fear <= was.fear and @sheep[k].intent is not :flee(_)
-    }
-  }
-
-  // A lamb follows its own mother whenever it can see her, wherever the dog is.
-  claim every k, was in old @sheep {
-    if was.birth.mother is some(mother) {
-      place = (old @sheep)[mother].body.at
-      (@sheep[k].intent == :follow_mother(place))
-        == not stand_between(moor.walls, was.body.at, place)
-    }
-  }
+  claim promises.every_sheep_is_kept(old @sheep, @sheep)
+  claim promises.walls_and_pens_hold(old @sheep, @sheep, moor)
+  claim promises.an_unseen_dog_changes_nothing(old @sheep, @sheep, moor, dog, seconds)
+  claim promises.a_seen_dog_frightens(old @sheep, @sheep, moor, dog)
+  claim promises.lambs_follow_their_mothers(old @sheep, @sheep, moor, seconds)
 
   company = crowd.company_of(@sheep.map(one => one.body), moor.sight)
   @sheep = List.filled_by(@sheep.size, k => {

@@ -6,6 +6,7 @@ import ./pace { tick_seconds, ticks_per_second }
 import ./pens
 import ./point { at, direction }
 import ./steering { slope_radius }
+import ./walls
 
 // A hundred ewes of all five farms, evenly mixed in a square that's 27 meters across.
 fn mixed_drove() -> Flock {

@@ -50,7 +50,7 @@ pub fn Sheep.next(
 
   // With a wall in the way, she does exactly what she'd do if there were no dog.
   claim if stand_between(moor.walls, @body.at, dog.at) {
-    identical(result, @reacting(moor, none, mother, company, seconds))
+    identical(result, @next_with_no_dog(moor, mother, company, seconds))
   }
 
   claim if result.fear > @fear or result.intent is :flee(_) {
@@ -67,6 +67,16 @@ pub fn Sheep.next(
   }
 
   @reacting(moor, mind.look_for_dog(moor.walls, @body.at, dog), mother, company, seconds)
+}
+
+pub spec fn Sheep.next_with_no_dog(
+  self,
+  moor: Moor,
+  mother: Point?,
+  company: Company,
+  seconds: F64,
+) -> Sheep {
+  @reacting(moor, none, mother, company, seconds)
 }
 
 fn Sheep.reacting(
