@@ -18,12 +18,27 @@ pub type EweCount = Int where 1 <= it <= ewes_per_farm
 const drove_count = 46
 const drove_radius = 19.0
 
+// How many sheep a farm has, with its lambs.
+pub spec fn sheep_each(ewes: Int) -> Int { ewes + (ewes + 3) / 4 }
+
+spec fn number_of(farm: Farm, flock: Flock) -> Int {
+  flock.sheep.count(one => one.birth.farm == farm)
+}
+
 pub fn scatter(moor: Moor, seed: Int, ewes_each: EweCount = ewes_per_farm) -> Flock {
+  claim every farm: Farm { number_of(farm, result) == sheep_each(ewes_each) }
+
   var rng = random.new(seed), flock = Flock()
   middle = at(F64(moor_width) / 2.0, F64(moor_height) / 2.0)
   droves = List.filled_by(drove_count, _ => open_ground_near(moor, middle, 190.0, edit rng))
   for number in 0..ewes_each {
-    for farm in Farm.all {
+    invariant every farm: Farm { number_of(farm, flock) == sheep_each(number) }
+
+    for turn, farm in Farm.all {
+      invariant every other: Farm {
+        number_of(other, flock) == sheep_each(if Int(other) < turn { number + 1 } else { number })
+      }
+
       place = open_ground_near(moor, droves[rng.below(drove_count)], drove_radius, edit rng)
       patch = open_ground_near(moor, farm.summit, F64(slope_radius) - 5.0, edit rng)
       flock.add_ewe(farm, patch, place, rng.float())

@@ -34,16 +34,24 @@ pub type Day {
   pub readonly tracks: Tracks,
   pub readonly counts: List<Count>,
   pub readonly ticks: Size,
+  ewes_each: dawn.EweCount,
 }
   // The counts are never out of date.
   claim @counts.size == Farm.all.size
   claim every farm: Farm { @counts[Int(farm)] == tally.count(@flock.sheep, farm) }
+  // All day long, each farm's count comes to the number that it had at dawn.
+  claim every count in @counts { count.total() == dawn.sheep_each(@ewes_each) }
 
 pub fn Day.new(
   seed: Int,
   from_hour: Hour = sunrise,
   ewes_each: dawn.EweCount = dawn.ewes_per_farm,
 ) -> Day {
+  claim every count in result.counts { count.total() == dawn.sheep_each(ewes_each) }
+  claim if ewes_each == dawn.ewes_per_farm {
+    every count in result.counts { count.total() == 500 }
+  }
+
   moor = Moor()
   flock = dawn.scatter(moor, seed, ewes_each)
   counts = tally.count_all(flock.sheep)
@@ -51,6 +59,7 @@ pub fn Day.new(
     moor,
     flock,
     counts,
+    ewes_each,
     dog: Dog(dog_start),
     tracks: Tracks(),
     ticks: from_hour * ticks_per_hour,

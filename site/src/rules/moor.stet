@@ -7,6 +7,8 @@ import ./trods { Trods }
 import ./walls { Wall }
 
 pub type Moor { pub readonly walls: List<Wall>, pub readonly sight: Sight, homeward: List<Trods> }
+  // Sight and footsteps both go by all of the walls.
+  claim identical(@walls, layout.all_walls())
   claim identical(@sight.walls, @walls)
 
 pub fn Moor.new() -> Moor {
