@@ -70,6 +70,8 @@ pub fn Day.new(
 pub fn Day.step(edit self, goal: Point) {
   claim @ticks == old @ticks + 1 and identical(@moor, old @moor)
   claim @tracks.keeps_all_of(old @tracks)
+  claim promises.each_step_onto_new_ground_leaves_a_print(@tracks, @flock.sheep)
+  claim promises.only_trodden_ground_changes(old @tracks, @tracks, @flock.sheep)
 
   // The sheep go by this day's own walls, and by the dog as he now stands.
   spec before = old @flock.sheep

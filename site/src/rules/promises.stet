@@ -1,11 +1,11 @@
-// What a tick promises about the sheep, as they were `before` it and are `after` it. Both
-// `Flock.step` and `Day.step` claim all of these, so they reach as far as the call that the page
-// makes.
+// What a tick promises about things as they were `before` it and are `after` it. `Day.step` claims
+// all of these, so they reach as far as the call that the page makes.
 import ./crowd
 import ./dog { Dog }
 import ./farms { Farm }
 import ./moor { Moor }
 import ./sheep { Sheep }
+import ./tracks { Tracks, grid, wear_of }
 import ./walls { stand_between }
 
 // No sheep appears, goes missing or changes her farm.
@@ -90,5 +90,18 @@ pub spec fn lambs_follow_their_mothers(
     } else {
       after[k].intent is not :follow_mother(_)
     }
+  }
+}
+
+pub spec fn each_step_onto_new_ground_leaves_a_print(after: Tracks, flock: [Sheep]) -> Bool {
+  every one in flock {
+    cell = grid.index_of(one.body.at)
+    if cell != grid.index_of(one.body.was_at) { wear_of(after.marks[cell]) > 0 }
+  }
+}
+
+pub spec fn only_trodden_ground_changes(before: Tracks, after: Tracks, flock: [Sheep]) -> Bool {
+  every cell, mark in before.marks {
+    after.marks[cell] == mark or any one in flock { grid.index_of(one.body.at) == cell }
   }
 }

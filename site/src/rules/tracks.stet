@@ -11,6 +11,7 @@ pub const grid = Cells(point.millimeters_per_meter / cells_per_meter)
 // A cell's mark has its wear in the low byte, and the latest hoof's heading in the next, in 256ths
 // of a turn. That's also a texture's layout, so the marks can go to the GPU as they are.
 pub type Tracks { pub readonly marks: List<u32> }
+  claim @marks.size == grid.count()
 
 pub fn Tracks.new() -> Tracks { Tracks { marks: List.filled(grid.count(), 0) } }
 
