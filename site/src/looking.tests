@@ -2,7 +2,7 @@
 import test_tabs { BrowserTab, TestColor, css, open_blank_tab, wait }
 import vectors { vec2 }
 import ./rules/dawn { EweCount, ewes_per_farm }
-import ./rules/day { Day, dog_start }
+import ./rules/day { Day, Hour, dog_start, sunrise }
 import ./rules/farms { Farm }
 import ./rules/pace { ticks_per_second }
 import ./rules/point { Point, Vector }
@@ -59,8 +59,8 @@ pub fn shows_dog(tab: BrowserTab, place: Point) -> Bool { brightness(color_of(ta
 
 // The same day that a page has when `open_moor` returns, 600 ms in. A test plays the two in step,
 // so that this one can say what the page should show.
-pub fn twin_day(ewes_each: EweCount = ewes_per_farm) -> Day {
-  var twin = Day(1, ewes_each: ewes_each)
+pub fn twin_day(ewes_each: EweCount = ewes_per_farm, from_hour: Hour = sunrise) -> Day {
+  var twin = Day(1, from_hour: from_hour, ewes_each: ewes_each)
   for _ in 0..12 { twin.step(dog_start) }
   twin
 }
