@@ -4,7 +4,7 @@ import ./layout
 import ./mind
 import ./pace { tick_seconds, ticks_per_second }
 import ./pens
-import ./point { at, direction }
+import ./point { Vector, at, direction }
 import ./steering { slope_radius }
 import ./walls
 
@@ -123,4 +123,44 @@ test "a frightened ewe doesn't run with those who flee on the far side of a wall
 
   expect with_dog.sheep.count(one => one.is_frightened()) > 15
   expect with_dog.sheep[0] == without_dog.sheep[0]
+}
+
+fn middle_of(flock: Flock) -> Vector {
+  var total = vec2(0.0, 0.0)
+  for one in flock.sheep { total += one.body.at.meters() }
+  total / F64(flock.sheep.size)
+}
+
+// The distance from each lamb to its mother.
+fn lamb_gaps(flock: Flock) -> List<F64> {
+  flock.sheep.filter_map(one => one.body.at.to(flock.sheep[try one.birth.mother].body.at).length())
+}
+
+test "lambs find their mothers in a driven crowd, and keep up as they run" {
+  var flock = mixed_drove()
+
+  // Each lamb starts across the drove from its mother.
+  for k in 0..100 by 4 {
+    flock.add_lamb(k, Point.near(flock.sheep[99 - k].body.at.meters() + 1.5), 0.5)
+  }
+
+  (moor, way) = (Moor(), direction(each(3.3, 4.0, 4.7)))
+  start = middle_of(flock)
+  var dog = Dog(Point.near(start - way * 25.0))
+  expect lamb_gaps(flock).count(gap => gap > 15.0) >= 15
+  for tick in 0..10 * ticks_per_second {
+    dog.bark()
+    dog.step(Point.near(middle_of(flock) - way * 18.0))
+    flock.step(moor, dog, F64(tick) * tick_seconds)
+
+    // At this pace a lamb trails by five meters, and one that's still pushing through by more.
+    if tick >= 6 * ticks_per_second {
+      gaps = lamb_gaps(flock)
+      expect gaps.sum() / 25.0 < 6.5 and gaps.all(gap => gap < 15.0)
+    }
+  }
+
+  expect (middle_of(flock) - start).dot(way) > 50.0
+  leave_alone(edit flock, moor, 6)
+  expect lamb_gaps(flock).all(gap => gap < 5.0)
 }
