@@ -12,7 +12,17 @@ const stretch_count = 18
 // The angle from the middle of a gate to either post, as seen from the middle of the pen.
 pub const gate_spread = 0.3
 
-pub fn holds(farm: Farm, place: Point) -> Bool { place.is_within(floor_radius, farm.pen) }
+// No part of a pen is farther than this from its middle.
+const outer_radius = 22
+
+// Each pen's wall, with its gate shut.
+const rings: List<List<Wall>> = Farm.all.map(farm => ring_of(farm))
+
+// A pen is its round floor, and the strip between that and its wall.
+pub fn holds(farm: Farm, place: Point) -> Bool {
+  if not place.is_within(outer_radius, farm.pen) { return false }
+  place.is_within(floor_radius, farm.pen) or walls.is_clear(rings[Int(farm)], farm.pen, place)
+}
 
 pub fn is_at_gate(farm: Farm, place: Point) -> Bool { place.is_within(9, outside_gate(farm, 4.0)) }
 
@@ -37,4 +47,9 @@ pub fn wall_of(farm: Farm) -> Wall {
   Wall.through(
     List.filled_by(stretch_count + 1, k => around(farm, gate_spread + F64(k) * turn, wall_radius))
   )
+}
+
+fn ring_of(farm: Farm) -> List<Wall> {
+  posts = [around(farm, -gate_spread, wall_radius), around(farm, gate_spread, wall_radius)]
+  [wall_of(farm), Wall.through(posts)]
 }

@@ -11,7 +11,7 @@ import ./sheep { Sheep }
 // A farm's slopes reach this many meters from its summit.
 pub const slope_radius = 38
 
-const gallop = 12.0
+pub const gallop = 12.0
 const trot = 3.8
 const amble = 1.7
 
