@@ -31,3 +31,11 @@ test "the boundary has no gap" {
     }
   }
 }
+
+// A gap of a few centimeters would be missed by the lines of sight above.
+test "each side of the boundary begins just where the last one ends" {
+  stretches = boundary().flat_map(wall => wall.stretches)
+  for k, stretch in stretches {
+    expect stretch.to == stretches[(k + 1) % stretches.size].from
+  }
+}
