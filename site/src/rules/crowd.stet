@@ -28,6 +28,8 @@ pub data Company {
 }
 
 pub fn company_of(bodies: [Body], sight: Sight) -> List<Company> {
+  claim result.size == bodies.size
+
   var company = List.filled(bodies.size, Company {})
   feel_neighbors(bodies, sight, edit company)
   feel_flock(bodies, sight, edit company)

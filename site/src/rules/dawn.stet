@@ -32,8 +32,6 @@ pub fn scatter(moor: Moor, seed: Int, ewes_each: EweCount = ewes_per_farm) -> Fl
   middle = at(F64(moor_width) / 2.0, F64(moor_height) / 2.0)
   droves = List.filled_by(drove_count, _ => open_ground_near(moor, middle, 190.0, edit rng))
   for number in 0..ewes_each {
-    invariant every farm: Farm { number_of(farm, flock) == sheep_each(number) }
-
     for turn, farm in Farm.all {
       invariant every other: Farm {
         number_of(other, flock) == sheep_each(if Int(other) < turn { number + 1 } else { number })

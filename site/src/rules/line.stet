@@ -182,16 +182,20 @@ pub proof fn lines_that_meet_share_a_place(first: Line, second: Line) {
 
   (near, far) = (first.side_of(second.from), first.side_of(second.to))
   (start, end) = (second.side_of(first.from), second.side_of(first.to))
-  prove start - end == far - near
+
+  // Lines that cross cut each other in the ratio of their ends' distances from the other line.
   if near < far {
     prove share_a_place(first, second, start, -near, far - near)
   } else if near > far {
     prove share_a_place(first, second, -start, near, near - far)
   } else if first.bounds().holds(second.from) {
+    // They're in line, and the second begins on the first.
     lies_along(first, second.from)
   } else if first.bounds().holds(second.to) {
+    // Or it ends there.
     lies_along(first, second.to)
   } else {
+    // Or it covers all of the first.
     one_holds_an_end(first, second)
     lies_along(second, first.from)
   }

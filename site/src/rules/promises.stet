@@ -30,7 +30,7 @@ pub spec fn walls_and_pens_hold(before: [Sheep], after: [Sheep], moor: Moor) -> 
 // What would become of one sheep on a moor that had no dog. This isn't given one, so he can't reach
 // her through her neighbors either.
 spec fn with_no_dog(before: [Sheep], k: Int, moor: Moor, seconds: F64) -> Sheep {
-  mother = before[k].birth.mother.map(number => before[number].body.at)
+  mother = if before[k].birth.mother is some(number) { before.get(number)?.body.at } else { none }
   company = crowd.company_of(before.map(one => one.body), moor.sight)
   before[k].next_with_no_dog(moor, mother, company[k], seconds)
 }
