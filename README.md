@@ -17,23 +17,32 @@ It's written in Stet, and needs a browser that has WebGPU.
 
 ## The rules
 
+What's proved of a tick is claimed by `Day.step`, which is what the page calls, with the day's own walls and the dog where he now stands. Those claims are spelled out in rules/promises.stet. A bark is proved to change only the dog.
+
 | Rule | Proved | Only tested |
 |-|-|-|
-| Every sheep is counted once, on the hill or in a pen, under its own farm. | Each farm's count has exactly its own sheep: on the hill, in its pen, or astray in another's. The counts add up to the whole flock, and are never out of date. No tick adds a sheep, loses one or changes her farm. The moor is called clear just when every sheep is in her own pen. | That each farm starts with 500, that the ground which counts as a pen is inside its wall, and that the page shows those counts. |
-| A sheep reacts only to a dog it can see past the walls. | With a wall between them, she does exactly what she'd do with no dog in sight, so she neither flees nor grows more afraid. With no wall between them, a dog who's within his reach frightens her. | That she runs away from him. |
-| A lamb that can see its mother follows her before anyone else. | It chooses to follow her just when no wall is between them, at any distance and wherever the dog is. Its mother is a ewe of its own farm. | That this choice takes it to her. |
+| Every sheep is counted once, on the hill or in a pen, under its own farm. | Each farm's count has exactly its own sheep: on the hill, in its pen, or astray in another's. It's never out of date, and in a full flock it comes to 500 all day. No tick adds a sheep, loses one or changes her farm. The moor is called clear just when every sheep is in her own pen. | That the ground which counts as a pen reaches right up to its wall and no farther, so that a sheep who's crushed against it is counted in. That the page shows those counts. |
+| A sheep reacts only to a dog it can see past the walls. | If he's behind a wall or out of reach, she does in that tick exactly what she'd do on a moor with no dog, so she neither flees nor grows more afraid. Otherwise she's frightened, and chooses to flee from where he stands, unless she's a lamb that can see its mother. | That this choice takes her away from him. That she feels nothing of sheep who are behind a wall (see below). |
+| A lamb that can see its mother follows her before anyone else. | It chooses to follow her just when no wall is between them, at any distance, and then the dog makes no difference to its step. Its mother is a ewe of its own farm. | That this choice takes it to her, and keeps it with her as she runs in a driven crowd. |
 | Walls and pens hold. | No sheep's step crosses a wall, and no ewe leaves her own pen. | That the boundary has no gap, and that a pen's only gap is its gate. |
-| Tracks stay. | No tick makes any ground less worn. | That sheep wear it, and that this is drawn. |
+| Tracks stay. | A sheep who steps onto new ground leaves a print there. No tick makes any ground less worn, or marks ground that has no sheep on it. | How deeply they cut it, and that the ruts are drawn where they are. |
 
-A sheep who can't see the dog may still be jostled by others who can, and an earlier fright takes up to five seconds to wear off. Only walls block her view, and hills, trees and mist don't. It's proved that the test of whether a wall is in the way misses no crossing. That it finds none where there isn't one is only tested.
+A sheep who can't see the dog may still be jostled by neighbors who can, and while she's frightened she runs with them, but only if she can see those neighbors. An earlier fright takes up to five seconds to wear off. Only walls block her view, and hills, trees and mist don't.
 
-It's also only tested that frightened sheep bunch, that calm ones sort themselves and find their way home, that one dog can pen a flock of 100 by sunset, and that one farm's 500 can be sorted from the full flock. Nothing about the picture is proved. Page tests look in it for the ground, walls, shadows, ewes, lambs, dog, bark, tracks, flags, shepherds, trees and geese, and read the page's text. It has only been drawn on a software GPU, so its frame rate on a real one hasn't been measured.
+Where the proofs stop:
+- **Sight** is proved both ways: a wall is found to be in the way just when it has a point in common with the line of sight.
+- **Neighbors.** It's proved that two sheep don't push each other through a wall, and that of those in one square of the moor, a sheep heeds just the ones that she can see. Adding those up into all that she feels is only tested, against the same flock with the hidden ones taken away.
+- **Motion.** Sheep who never moved would keep every claim, so all steering is only tested, and so is the dog's. So is which square of ground a place is in.
+- **Panics.** The claims are about calls that return. An index or a sum that isn't proved safe is checked at run time.
+- **The page.** That it steps the day and shows it is only tested, and nothing about the picture is proved.
+
+It's also only tested that frightened sheep bunch, that calm ones sort themselves and find their way home, and that a scripted dog can pen all 2,500 by sunset on each of the first two days. Page tests look in the picture for the ground, walls, shadows, ewes, lambs, dog, bark, tracks, flags, shepherds, trees and geese, and read the page's text. Nothing checks the single hoofprints that a close view shows. It has only been drawn on a software GPU, so its frame rate on a real one hasn't been measured.
 
 ## The code
 
 It's all in site/src.
 
-- **rules/** is the world, which moves on the CPU twenty times a second. Start with day.stet, and then read flock.stet, sheep.stet and mind.stet. Places are whole millimeters, so that sight is exact.
+- **rules/** is the world, which moves on the CPU twenty times a second. Start with day.stet, and then read promises.stet, flock.stet, sheep.stet and mind.stet. Places are whole millimeters, so that sight is exact.
 - **picture/** draws a day, starting from scene.stet. There are no images: each shape is cut out of a quad by its shader.
 - The files beside them are the page. game.stet has its loop.
 
