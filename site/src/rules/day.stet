@@ -84,7 +84,13 @@ pub fn Day.step(edit self, goal: Point) {
   @ticks += 1
   @dog.step(goal)
   @flock.step(@moor, @dog, @seconds())
-  for k, sheep in @flock.sheep { @tracks.tread(sheep.body, k % heavy_one_in == 0) }
+  for k, sheep in @flock.sheep {
+    // No sheep wipes out an earlier one's print.
+    invariant promises.each_step_onto_new_ground_leaves_a_print(@tracks, @flock.sheep[..k])
+
+    @tracks.tread(sheep.body, k % heavy_one_in == 0)
+  }
+
   @counts = tally.count_all(@flock.sheep)
 }
 
