@@ -27,12 +27,14 @@ pub data Company {
   flow: Vector = vec2(0.0, 0.0),
 }
 
-pub fn company_of(bodies: [Body], sight: Sight) -> List<Company> {
+// A calm sheep has no use for `to_middle` and `flow`, and they're slow to work out. So only those
+// who are already frightened get them.
+pub fn company_of(bodies: [Body], is_frightened: [Bool], sight: Sight) -> List<Company> {
   claim result.size == bodies.size
 
   var company = List.filled(bodies.size, Company {})
   feel_neighbors(bodies, sight, edit company)
-  feel_flock(bodies, sight, edit company)
+  feel_flock(bodies, is_frightened, sight, edit company)
   company
 }
 
@@ -74,7 +76,7 @@ fn press_apart(bodies: [Body], sight: Sight, edit company: [Company], one: Size,
 }
 
 // Penned sheep are left out, or they'd draw those outside in at the gate.
-fn feel_flock(bodies: [Body], sight: Sight, edit company: [Company]) {
+fn feel_flock(bodies: [Body], is_frightened: [Bool], sight: Sight, edit company: [Company]) {
   on_hill = bodies.map(body => pens.pen_at(body.at) is none)
   var groups = List<Group?>.filled(coarse.count(), none)
   for k, body in bodies {
@@ -84,7 +86,7 @@ fn feel_flock(bodies: [Body], sight: Sight, edit company: [Company]) {
   }
 
   for k, body in bodies {
-    if not on_hill[k] { continue }
+    if not on_hill[k] or not is_frightened[k] { continue }
     nearby = bunch_around(groups, sight, body.at)
 
     // She counts herself, unless she's been put right on top of a wall.

@@ -3,7 +3,11 @@ import ./farms { Farm }
 import ./point { at }
 import ./walls { Wall }
 
-fn in_the_open(bodies: [Body]) -> List<Company> { company_of(bodies, Sight([])) }
+fn all_frightened(bodies: [Body], sight: Sight) -> List<Company> {
+  company_of(bodies, List.filled(bodies.size, true), sight)
+}
+
+fn in_the_open(bodies: [Body]) -> List<Company> { all_frightened(bodies, Sight([])) }
 
 test "sheep who overlap are shoved apart, even from the same spot" {
   company = in_the_open([Body(at(200.0, 110.0), 1.0), Body(at(201.5, 110.0), 1.0)])
@@ -34,6 +38,12 @@ test "a sheep feels where those nearby are and how they're moving, but not those
   expect company[2] == Company {}
 }
 
+test "a frightened sheep is drawn to a calm one, who takes no notice" {
+  bodies = [Body(at(202.0, 110.0), 0.8), Body(at(206.0, 110.0), 0.8)]
+  company = company_of(bodies, [true, false], Sight([]))
+  expect company == [Company { to_middle: vec2(2.0, 0.0) }, Company {}]
+}
+
 test "the sheep in a pen don't draw one who's outside its wall" {
   (inside, outside) = (pens.around(Farm.red, 3.0, 19.0), pens.around(Farm.red, 3.0, 24.0))
   expect in_the_open([Body(inside, 0.8), Body(outside, 0.8)]) == [Company {}, Company {}]
@@ -51,7 +61,7 @@ test "a sheep feels just what she would if those behind a wall weren't there" (s
     Body { ..Body(spot_in_field(edit rng), 1.0), velocity: point.direction(F64(k)) }
   })
 
-  company = company_of(bodies, Sight(stone))
+  company = all_frightened(bodies, Sight(stone))
   for k in 0..bodies.size by 6 {
     eye = bodies[k]
     seen = bodies.filter(other => walls.is_clear(stone, eye.at, other.at))
@@ -64,5 +74,5 @@ test "a sheep feels just what she would if those behind a wall weren't there" (s
 test "a sheep who's put on top of a wall feels nobody" {
   sight = Sight([Wall.through([at(200.0, 100.0), at(200.0, 120.0)])])
   bodies = [Body(at(200.0, 110.0), 1.0), Body(at(201.0, 110.0), 1.0)]
-  expect company_of(bodies, sight) == [Company {}, Company {}]
+  expect all_frightened(bodies, sight) == [Company {}, Company {}]
 }

@@ -35,7 +35,7 @@ fn stir(edit day: Day) {
   for _ in 0..10 * ticks_per_second { day.step(at(400.0, 224.0)) }
 }
 
-// These are the first two days that the page gives. Each is won with over four hours to spare.
+// These are the first two days that the page gives.
 test "one dog can pen all 2,500 sheep by sunset" {
   set_time_limit(30m)
   var day = Day(each(1, 2))

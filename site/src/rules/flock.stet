@@ -38,7 +38,8 @@ pub fn Flock.step(edit self, moor: Moor, dog: Dog, seconds: F64) {
   claim promises.a_seen_dog_frightens(old @sheep, @sheep, moor, dog)
   claim promises.lambs_follow_their_mothers(old @sheep, @sheep, moor, seconds)
 
-  company = crowd.company_of(@sheep.map(one => one.body), moor.sight)
+  is_frightened = @sheep.map(one => one.is_frightened())
+  company = crowd.company_of(@sheep.map(one => one.body), is_frightened, moor.sight)
   @sheep = List.filled_by(@sheep.size, k => {
     mother = @sheep[k].birth.mother.map(number => @sheep[number].body.at)
     @sheep[k].next(moor, dog, mother, company[k], seconds)

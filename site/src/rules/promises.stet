@@ -31,7 +31,8 @@ pub spec fn walls_and_pens_hold(before: [Sheep], after: [Sheep], moor: Moor) -> 
 // her through her neighbors either.
 spec fn with_no_dog(before: [Sheep], k: Int, moor: Moor, seconds: F64) -> Sheep {
   mother = if before[k].birth.mother is some(number) { before.get(number)?.body.at } else { none }
-  company = crowd.company_of(before.map(one => one.body), moor.sight)
+  is_frightened = before.map(one => one.is_frightened())
+  company = crowd.company_of(before.map(one => one.body), is_frightened, moor.sight)
   before[k].next_with_no_dog(moor, mother, company[k], seconds)
 }
 
