@@ -1,5 +1,6 @@
-import test_tabs { wait }
-import ./looking { look, open_moor, shows_dog }
+import test_tabs { BrowserTab, css, wait }
+import ./looking { brightness, look, open_moor, pixel_of, shows_dog }
+import ./rules/day { dog_start }
 import ./rules/point { at }
 
 test "the keys send the dog, even when they're held, and zoom and pause" with test_tabs {
@@ -20,4 +21,25 @@ test "the keys send the dog, even when they're held, and zoom and pause" with te
   expect tab.is_disabled("Zoom out")
   tab.press("p")
   expect tab.is_visible("The count so far")
+}
+
+// The dog starts in this column of pixels, and keeps to it if he's only sent north or south.
+fn rows_with_dog(tab: BrowserTab) -> List<F64> {
+  column = pixel_of(tab, dog_start).x
+  List
+    .filled_by(56, k => F64(k) * 10.0 + 5.0)
+    .filter(row => brightness(tab.color_at(css("canvas"), column, row)) < 42)
+}
+
+test "a close view keeps the dog in sight, as he runs flat out and where he stops" with test_tabs {
+  set_time_limit(20m)
+  tab = open_moor("/?hour=12&ewes=1")
+  for _ in 0..3 { tab.press("z") }
+  for _ in 0..14 { tab.press("down") }
+  for pause in [600ms, 4s] {
+    wait(pause)
+    look(tab)
+    rows = rows_with_dog(tab)
+    expect rows.size >= 3 and rows.all(row => row < 550.0)
+  }
 }
