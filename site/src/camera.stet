@@ -3,18 +3,22 @@ import shading { Camera2d }
 import vectors { vec2 }
 import extra/gestures { Motion }
 import extra/zoomable/zoom { Extent, Zoom }
+import ./rules/dog { Dog }
 import ./rules/point { Vector, moor_height, moor_width }
 
 const moor_size: Vector = vec2(F64(moor_width), F64(moor_height))
 const most_pixels_per_meter = 20.0
 
-// `frame` is the canvas's size.
-pub type Camera { frame: Vector, zoom: Zoom }
+// This many pixels between the dog's middle and an edge leave room for all of him at any zoom.
+const dog_margin = 80.0
+
+// `frame` is the canvas's size, and `dog_at` is where the dog was last drawn.
+pub type Camera { frame: Vector, zoom: Zoom, dog_at: Vector }
 
 // A wide frame starts with the whole moor. In a tall one, such as a phone's, that would be a thin
 // strip, so the moor fills its height.
 pub fn Camera.new(frame: Vector = moor_size) -> Camera {
-  var camera = Camera { frame: moor_size, zoom: Zoom() }
+  var camera = Camera { frame: moor_size, zoom: Zoom(), dog_at: moor_size / 2.0 }
   camera.resize(frame)
   if frame.y > frame.x { camera.zoom_by(frame.y / camera.down().picture) }
   camera
@@ -29,18 +33,28 @@ pub fn Camera.follow(edit self, motion: Motion) {
   @zoom.follow(motion, @across(), @down(), @most_scale())
 }
 
+// Zooms about the dog, so that he stays in view.
 pub fn Camera.zoom_by(edit self, scale: F64) {
-  @follow(Motion { x: @frame.x / 2.0, y: @frame.y / 2.0, scale })
+  pixel = @pixel_of(@dog_at)
+  @follow(Motion { x: pixel.x, y: pixel.y, scale })
 }
 
 pub fn Camera.can_zoom_in(self) -> Bool { @zoom.scale < @most_scale() }
 pub fn Camera.can_zoom_out(self) -> Bool { @zoom.scale > 1.0 }
 
-// Slides part of the way toward having a place in the middle half of the frame.
-pub fn Camera.keep_in_view(edit self, place: Vector, seconds: F64) {
-  pixel = @pixel_of(place)
-  slide = (pixel.max(@frame * 0.25).min(@frame * 0.75) - pixel) * min(seconds * 3.0, 1.0)
-  @follow(Motion { x: pixel.x, y: pixel.y, dx: slide.x, dy: slide.y })
+// Call this just before each frame is drawn. While the dog moves, the view eases toward having him
+// in its middle half. He can outrun that, so once he's near an edge it keeps pace with him.
+pub fn Camera.follow_dog(edit self, dog: Dog, progress: F64, seconds: F64) {
+  last_pixel = @pixel_of(@dog_at)
+  @dog_at = dog.drawn_at(progress)
+  pixel = @pixel_of(@dog_at)
+  ease = if dog.velocity.length() > 1.0 { min(seconds * 3.0, 1.0) } else { 0.0 }
+  eased = pixel.mix(pixel.max(@frame * 0.25).min(@frame * 0.75), ease)
+
+  // If the player has moved the view away from him, it mustn't jump back.
+  margin = (@frame * 0.25).min(vec2(dog_margin, dog_margin))
+  kept = eased.max(last_pixel.min(margin)).min(last_pixel.max(@frame - margin))
+  @follow(Motion { x: kept.x, y: kept.y, dx: kept.x - pixel.x, dy: kept.y - pixel.y })
 }
 
 pub fn Camera.place_at(self, pixel: Vector) -> Vector {

@@ -1,7 +1,6 @@
 import ./rules/day { dog_start }
-import ./rules/dog { Dog }
 import ./rules/pace { tick_seconds }
-import ./rules/point { Point }
+import ./rules/point { Point, at }
 
 fn is_near(a: Vector, b: Vector) -> Bool { (a - b).length() < 0.01 }
 
@@ -15,13 +14,38 @@ test "the moor fills a tall frame's height" {
   expect is_near(Camera(vec2(300.0, 672.0)).view().size.to_f64(), vec2(100.0, 224.0))
 }
 
+fn running_past(place: Point) -> Dog {
+  var dog = Dog(place)
+  dog.step(at(0.0, 0.0))
+  dog
+}
+
 test "a close view slides after the dog, and stops at the moor's edge" {
   var camera = Camera(vec2(800.0, 448.0))
   camera.zoom_by(4.0)
-  camera.keep_in_view(vec2(300.0, 112.0), 1.0)
+  camera.follow_dog(running_past(at(300.0, 112.0)), 0.0, 1.0)
   expect is_near(camera.pixel_of(vec2(300.0, 112.0)), vec2(600.0, 224.0))
-  camera.keep_in_view(moor_size, 1.0)
+  camera.follow_dog(running_past(Point.near(moor_size)), 0.0, 1.0)
   expect is_near(camera.pixel_of(moor_size), vec2(800.0, 448.0))
+}
+
+test "a view that's moved away from the dog stays there until he runs, and then eases back" {
+  var camera = Camera(vec2(800.0, 448.0))
+  camera.zoom_by(4.0)
+  camera.follow(Motion { x: 400.0, y: 224.0, dx: 600.0 })
+  place = at(200.0, 112.0)
+  camera.follow_dog(Dog(place), 0.0, 0.1)
+  expect is_near(camera.pixel_of(place.meters()), vec2(1000.0, 224.0))
+  camera.follow_dog(running_past(place), 0.0, 0.1)
+  expect is_near(camera.pixel_of(place.meters()), vec2(880.0, 224.0))
+}
+
+test "zooming in doesn't lose a dog who's far from his goal" {
+  var camera = Camera(vec2(240.0, 240.0))
+  camera.follow_dog(running_past(dog_start), 0.0, 0.25)
+  pixel = camera.pixel_of(dog_start.meters())
+  camera.zoom_by(4.0)
+  expect is_near(camera.pixel_of(dog_start.meters()), pixel)
 }
 
 expect Camera(vec2(0.0, 0.0)).view().size.is_finite()
@@ -39,20 +63,18 @@ test "the dog is always in the picture, however he's sent and it's zoomed" (
   moves: List<Move>,
 ) {
   (frame, seconds) = (vec2(F64(width), F64(height)), 1.0 / F64(rate))
-  var camera = Camera(frame), dog = Dog(dog_start), goal = dog_start, unspent = 0.0
+  var camera = Camera(frame), dog = Dog(dog_start), unspent = 0.0
   for move in moves {
-    pivot = camera.pixel_of(goal.meters())
-    camera.follow(Motion { x: pivot.x, y: pivot.y, scale: if move.is_closer { 4.0 } else { 0.5 } })
-    goal = move.goal
+    camera.zoom_by(if move.is_closer { 4.0 } else { 0.5 })
     for _ in 0..Int(move.tenths) % 30 * rate / 10 {
       unspent += seconds
       while unspent >= tick_seconds {
-        dog.step(goal)
+        dog.step(move.goal)
         unspent -= tick_seconds
       }
 
-      if dog.velocity.length() > 1.0 { camera.keep_in_view(dog.at.meters(), seconds) }
-      drawn = camera.pixel_of(dog.was_at.meters().mix(dog.at.meters(), unspent / tick_seconds))
+      camera.follow_dog(dog, unspent / tick_seconds, seconds)
+      drawn = camera.pixel_of(dog.drawn_at(unspent / tick_seconds))
       expect is_near(drawn, drawn.max(vec2(0.0, 0.0)).min(frame))
     }
   }

@@ -1,6 +1,6 @@
 // What the player has asked for: where to look, and what the dog should do.
 import vectors { vec2 }
-import extra/gestures { Motion }
+import extra/gestures
 import ./camera { Camera }
 import ./rules/day { dog_start }
 import ./rules/dog { Dog }
@@ -20,10 +20,10 @@ pub fn reset(frame: Vector) {
   @aim = none
 }
 
-// Call this on each frame.
-pub fn keep_up(frame: Vector, dog: Dog, seconds: F64) {
+// Call this on each frame, after its ticks.
+pub fn keep_up(frame: Vector, dog: Dog, progress: F64, seconds: F64) {
   @lens.resize(frame)
-  if dog.velocity.length() > 1.0 { @lens.keep_in_view(dog.at.meters(), seconds) }
+  @lens.follow_dog(dog, progress, seconds)
   if @aim is some(pixel) { aim_at(pixel) }
 }
 
@@ -35,12 +35,7 @@ pub fn nudge(offset: Vector) {
 
 pub fn bark() { @wants_bark = true }
 pub fn take_bark() -> Bool { replace(edit @wants_bark, false) }
-
-// Zooms about the place where the dog is headed, so that he stays in view.
-pub fn zoom_by(scale: F64) {
-  pixel = @lens.pixel_of(@goal.meters())
-  @lens.follow(Motion { x: pixel.x, y: pixel.y, scale })
-}
+pub fn zoom_by(scale: F64) { @lens.zoom_by(scale) }
 
 // ## The pointer
 

@@ -93,15 +93,16 @@ fn play_while_gpu_lasts(edit today: Day, canvas: HTMLCanvasElement) {
     if @gpu_state != first_gpu { return }
     gap = (now - replace(edit last_frame, now)) / 1000.0
     seconds = if @is_counting { 0.0 } else { min(gap, longest_frame_seconds) }
-    controls.keep_up(size_of(canvas), today.dog, seconds)
     unspent += seconds
     while unspent >= tick_seconds {
       tick(edit today)
       unspent -= tick_seconds
     }
 
+    progress = unspent / tick_seconds
+    controls.keep_up(size_of(canvas), today.dog, progress, seconds)
     graphics.resize_to_display(canvas)
-    picture.draw(canvas, controls.lens.view(), today, unspent / tick_seconds)
+    picture.draw(canvas, controls.lens.view(), today, progress)
   }
 }
 

@@ -26,7 +26,7 @@ pub data Collie {
 pub fn Collie.of(dog: Dog, stone: [Wall], progress: F64, light: Light) -> Collie {
   leap = smoothstep(4, 0.5, F32(walls.clearance(stone, dog.at, 4.0)))
   Collie {
-    at: dog.was_at.meters().mix(dog.at.meters(), progress).to_f32(),
+    at: dog.drawn_at(progress).to_f32(),
     heading: dog.heading.to_f32(),
     size: (1.35 + light.pixel * 3) * (1 + leap * 0.2),
     leap: leap * 1.6,

@@ -17,7 +17,7 @@ data Screen { from: Vec2, to: Vec2 }
 
 // The dog's reach changes at once, but the wash takes a moment to catch up.
 pub fn Presence.follow(edit self, dog: Dog, progress: F64, seconds: F32) {
-  @at = dog.was_at.meters().mix(dog.at.meters(), progress).to_f32()
+  @at = dog.drawn_at(progress).to_f32()
   @reach += (F32(dog.stance.reach) - @reach) * (1 - exp(-seconds * 9))
   @bark = max(F32(dog.bark_ticks_left) - F32(progress), 0) / bark_ticks
 }

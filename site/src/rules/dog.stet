@@ -30,6 +30,9 @@ pub type Dog {
 
 pub fn Dog.new(at: Point) -> Dog { Dog { at, was_at: at } }
 
+// Where he's drawn, in meters, as `progress` runs from 0.0 at one tick to 1.0 at the next.
+pub fn Dog.drawn_at(self, progress: F64) -> Vector { @was_at.meters().mix(@at.meters(), progress) }
+
 pub fn Dog.bark(edit self) {
   (@stance, @bark_ticks_left, @still_ticks) = (:barking, bark_ticks, 0)
 }
