@@ -1,0 +1,28 @@
+import test_tabs { css, wait }
+import ./looking { look, open_moor, pixel_of, shows_dog }
+import ./rules/point { at }
+
+with test_tabs
+
+test "a pinch leaves the dog where he lies, and a finger that's alone sends him" {
+  set_time_limit(20m)
+  tab = open_moor("/?ewes=1")
+
+  // This would zoom out, so the view stays as it is. One finger is slow to leave.
+  tab.finger_down(css("canvas"), 200.0, 400.0)
+  tab.finger_down(css("canvas"), 700.0, 200.0, finger: 2)
+  tab.finger_move(css("canvas"), 600.0, 240.0, finger: 2)
+  tab.finger_up(finger: 2)
+  tab.finger_move(css("canvas"), 220.0, 390.0)
+  wait(1s)
+  tab.finger_up()
+  look(tab)
+  expect shows_dog(tab, dog_start)
+
+  place = at(230.0, 30.0)
+  pixel = pixel_of(tab, place)
+  tab.finger_down(css("canvas"), pixel.x, pixel.y)
+  wait(3s)
+  look(tab)
+  expect shows_dog(tab, place) and not shows_dog(tab, dog_start)
+}
