@@ -18,9 +18,10 @@ pub fn reset(frame: Vector) {
 }
 
 // Call this on each frame, after its ticks.
-pub fn keep_up(frame: Vector, dog: Dog, progress: F64, seconds: F64) {
+pub fn keep_up(frame: Vector, dog: Dog, progress: F64, seconds: F64, now: F64) {
   @lens.resize(frame)
   @lens.follow_dog(dog, progress, seconds)
+  @hand.pass_time(now)
   follow_aim()
 }
 
@@ -48,6 +49,7 @@ pub fn move(event: PointerEvent) {
 
 pub fn lift(event: PointerEvent) {
   if @hand.lift(event) { bark() }
+  follow_aim()
 }
 
 pub fn cancel(event: PointerEvent) { @hand.cancel(event) }

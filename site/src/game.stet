@@ -100,7 +100,7 @@ fn play_while_gpu_lasts(edit today: Day, canvas: HTMLCanvasElement) {
     }
 
     progress = unspent / tick_seconds
-    controls.keep_up(size_of(canvas), today.dog, progress, seconds)
+    controls.keep_up(size_of(canvas), today.dog, progress, seconds, now)
     graphics.resize_to_display(canvas)
     picture.draw(canvas, controls.lens.view(), today, progress)
   }

@@ -1,28 +1,66 @@
-// What the player means by a mouse, a pen or some fingers on the canvas. Places are in pixels.
+// What the player means by a mouse, a pen or some fingers on the canvas. Places are in pixels, and
+// times are in milliseconds, on the clock that events and frames share.
 import vectors { vec2 }
 import extra/gestures { Motion }
 import ./rules/point { Vector }
 
+// A finger that lands may be the first of a pinch, so it waits this long for another.
+const longest_wait = 150.0
+
+// A pinch lasts until its last finger has left.
+type Grip = pointing | waiting(pixel: Vector, since: F64) | pinching
+
 // `aim` is the pixel that the dog is being sent to.
-pub type Hand { pub readonly aim: Vector? = none, pointers: gestures.Pointers }
+pub type Hand {
+  pub readonly aim: Vector? = none,
+  grip: Grip = :pointing,
+  pointers: gestures.Pointers,
+}
 
 pub fn Hand.new() -> Hand { Hand { pointers: gestures.Pointers() } }
 
 pub fn Hand.press(edit self, event: PointerEvent) {
   @pointers.press(event)
-  @aim = if @pointers.count() > 1 { none } else { vec2(event.x, event.y) }
+  if @pointers.count() > 1 {
+    (@grip, @aim) = (:pinching, none)
+  } else if event.touch {
+    (@grip, @aim) = (:waiting(pixel_of(event), event.time_stamp), none)
+  } else {
+    @point_at(pixel_of(event))
+  }
 }
 
 // One pointer sends the dog, and two fingers move the view, by the motion that this returns.
 pub fn Hand.move(edit self, event: PointerEvent) -> Motion? {
   motion = @pointers.move(event)
-  if @pointers.count() > 1 { return motion }
-  @aim = vec2(event.x, event.y)
+  match @grip {
+    :pointing => @point_at(pixel_of(event))
+    :waiting(_, since) => @grip = :waiting(pixel_of(event), since)
+    :pinching => if @pointers.count() > 1 { return motion }
+  }
+
   none
 }
 
-// Returns whether the dog should bark.
-pub fn Hand.lift(edit self, event: PointerEvent) -> Bool { @pointers.lift(event) }
+// Call this on each frame.
+pub fn Hand.pass_time(edit self, now: F64) {
+  if @grip is :waiting(pixel, since) and now - since >= longest_wait { @point_at(pixel) }
+}
 
-pub fn Hand.cancel(edit self, event: PointerEvent) { @pointers.cancel(event) }
+// Returns whether the dog should bark.
+pub fn Hand.lift(edit self, event: PointerEvent) -> Bool {
+  is_tap = @pointers.lift(event)
+  if @grip is :waiting(_, _) { @point_at(pixel_of(event)) }
+  if @pointers.count() == 0 { @grip = :pointing }
+  is_tap
+}
+
+pub fn Hand.cancel(edit self, event: PointerEvent) {
+  @pointers.cancel(event)
+  if @pointers.count() == 0 { @grip = :pointing }
+}
+
 pub fn Hand.stop_aiming(edit self) { @aim = none }
+
+fn Hand.point_at(edit self, pixel: Vector) { (@grip, @aim) = (:pointing, pixel) }
+fn pixel_of(event: PointerEvent) -> Vector { vec2(event.x, event.y) }

@@ -16,8 +16,11 @@ test "no part of a pinch sends the dog or makes him bark" (
   hand.press(finger(1, 20))
   expect hand.aim is none
   for x in before { expect hand.move(finger(1, x)) is none and hand.aim is none }
+  hand.pass_time(F64(lag))
+  expect hand.aim is none
 
   hand.press(finger(2, 200, F64(lag)))
+  hand.pass_time(1000.0)
   for (is_first, x) in during {
     _ = hand.move(finger(if is_first { 1 } else { 2 }, x))
     expect hand.aim is none
@@ -25,6 +28,7 @@ test "no part of a pinch sends the dog or makes him bark" (
 
   (leaves, stays) = if does_first_stay { (2, 1) } else { (1, 2) }
   expect not hand.lift(finger(leaves, 100))
+  hand.pass_time(2000.0)
   for x in after {
     expect hand.move(finger(stays, x)) is none and hand.aim is none
   }
@@ -34,4 +38,25 @@ test "no part of a pinch sends the dog or makes him bark" (
   // The next finger starts afresh.
   hand.press(finger(3, 70, 9000.0))
   expect hand.lift(finger(3, 70, 9050.0)) and hand.aim == vec2(70.0, 50.0)
+}
+
+test "a finger that stays alone sends the dog, and only a tap makes him bark" {
+  var hand = Hand()
+  hand.press(finger(1, 20, 5000.0))
+  _ = hand.move(finger(1, 60))
+  hand.pass_time(5150.0)
+  expect hand.aim == vec2(60.0, 50.0)
+  _ = hand.move(finger(1, 90))
+  expect hand.aim == vec2(90.0, 50.0)
+  expect not hand.lift(finger(1, 90))
+}
+
+test "a finger that the browser cancels gives no order, and doesn't hold up the mouse" {
+  var hand = Hand()
+  hand.press(finger(1, 20))
+  hand.cancel(finger(1, 20))
+  hand.pass_time(1000.0)
+  expect hand.aim is none
+  _ = hand.move(PointerEvent { x: 7.0, y: 8.0 })
+  expect hand.aim == vec2(7.0, 8.0)
 }
