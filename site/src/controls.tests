@@ -1,5 +1,5 @@
 import test_tabs { css, wait }
-import ./looking { look, open_moor, pixel_of, shows_dog }
+import ./looking { brightness, color_of, look, open_moor, pixel_of, send_dog, shows_dog }
 import ./rules/point { at }
 
 with test_tabs
@@ -25,4 +25,21 @@ test "a pinch leaves the dog where he lies, and a finger that's alone sends him"
   wait(3s)
   look(tab)
   expect shows_dog(tab, place) and not shows_dog(tab, dog_start)
+}
+
+test "a click makes the dog bark, even though the mouse is moving" {
+  set_time_limit(20m)
+  tab = open_moor("/?ewes=1")
+  send_dog(tab, at(215.0, 14.0))
+  wait(5s)
+  look(tab)
+
+  // This is too far off for any dog but a barking one.
+  far_off = at(262.0, 14.0)
+  before = brightness(color_of(tab, far_off))
+  tab.pointer_down()
+  send_dog(tab, at(219.0, 14.0))
+  tab.pointer_up()
+  look(tab)
+  expect brightness(color_of(tab, far_off)) > before + 5
 }
