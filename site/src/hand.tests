@@ -60,3 +60,34 @@ test "a finger that the browser cancels gives no order, and doesn't hold up the 
   _ = hand.move(PointerEvent { x: 7.0, y: 8.0 })
   expect hand.aim == vec2(7.0, 8.0)
 }
+
+fn mouse(x: u8) -> PointerEvent { PointerEvent { x: F64(x), y: 50.0 } }
+
+type MouseStep = move_to(u8) | press_or_release
+
+test "each click is one bark, and the dog follows the mouse all through it" (
+  steps: List<MouseStep>,
+) {
+  var hand = Hand(), x: u8 = 0, is_down = false, clicks = 0, barks = 0
+  for step in steps {
+    match step {
+      :move_to(next) => {
+        x = next
+        expect hand.move(mouse(x)) is none
+      }
+      :press_or_release => {
+        if is_down {
+          if hand.lift(mouse(x)) { barks += 1 }
+          clicks += 1
+          expect barks == clicks
+        } else {
+          hand.press(mouse(x))
+        }
+
+        is_down = not is_down
+      }
+    }
+
+    expect hand.aim == vec2(F64(x), 50.0)
+  }
+}
