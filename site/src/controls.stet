@@ -38,7 +38,7 @@ pub fn zoom_by(scale: F64) { @lens.zoom_by(scale) }
 // ## The pointer
 
 pub fn press(event: PointerEvent) {
-  @hand.press(event)
+  if @hand.press(event) { bark() }
   follow_aim()
 }
 

@@ -10,7 +10,7 @@ const longest_wait = 150.0
 // A pinch lasts until its last finger has left.
 type Grip = pointing | waiting(pixel: Vector, since: F64) | pinching
 
-// `aim` is the pixel that the dog is being sent to.
+// `aim` is the pixel that the dog is being sent to. `pointers` has only fingers and pens.
 pub type Hand {
   pub readonly aim: Vector? = none,
   grip: Grip = :pointing,
@@ -19,7 +19,14 @@ pub type Hand {
 
 pub fn Hand.new() -> Hand { Hand { pointers: gestures.Pointers() } }
 
-pub fn Hand.press(edit self, event: PointerEvent) {
+// Returns whether the dog should bark. A mouse steers without being pressed, so each press is a
+// bark. A finger or a pen has to be down to steer, so that waits to see if it's a tap.
+pub fn Hand.press(edit self, event: PointerEvent) -> Bool {
+  if not event.touch and not event.pen {
+    @point_at(pixel_of(event))
+    return event.button == 0
+  }
+
   @pointers.press(event)
   if @pointers.count() > 1 {
     (@grip, @aim) = (:pinching, none)
@@ -28,6 +35,8 @@ pub fn Hand.press(edit self, event: PointerEvent) {
   } else {
     @point_at(pixel_of(event))
   }
+
+  false
 }
 
 // One pointer sends the dog, and two fingers move the view, by the motion that this returns.
@@ -47,7 +56,7 @@ pub fn Hand.pass_time(edit self, now: F64) {
   if @grip is :waiting(pixel, since) and now - since >= longest_wait { @point_at(pixel) }
 }
 
-// Returns whether the dog should bark.
+// Returns whether it was a tap, which makes the dog bark.
 pub fn Hand.lift(edit self, event: PointerEvent) -> Bool {
   is_tap = @pointers.lift(event)
   if @grip is :waiting(_, _) { @point_at(pixel_of(event)) }

@@ -13,13 +13,13 @@ test "no part of a pinch sends the dog or makes him bark" (
   does_first_stay: Bool,
 ) {
   var hand = Hand()
-  hand.press(finger(1, 20))
+  expect not hand.press(finger(1, 20))
   expect hand.aim is none
   for x in before { expect hand.move(finger(1, x)) is none and hand.aim is none }
   hand.pass_time(F64(lag))
   expect hand.aim is none
 
-  hand.press(finger(2, 200, F64(lag)))
+  expect not hand.press(finger(2, 200, F64(lag)))
   hand.pass_time(1000.0)
   for (is_first, x) in during {
     _ = hand.move(finger(if is_first { 1 } else { 2 }, x))
@@ -36,13 +36,13 @@ test "no part of a pinch sends the dog or makes him bark" (
   expect not hand.lift(finger(stays, 100)) and hand.aim is none
 
   // The next finger starts afresh.
-  hand.press(finger(3, 70, 9000.0))
+  expect not hand.press(finger(3, 70, 9000.0))
   expect hand.lift(finger(3, 70, 9050.0)) and hand.aim == vec2(70.0, 50.0)
 }
 
 test "a finger that stays alone sends the dog, and only a tap makes him bark" {
   var hand = Hand()
-  hand.press(finger(1, 20, 5000.0))
+  expect not hand.press(finger(1, 20, 5000.0))
   _ = hand.move(finger(1, 60))
   hand.pass_time(5150.0)
   expect hand.aim == vec2(60.0, 50.0)
@@ -53,7 +53,7 @@ test "a finger that stays alone sends the dog, and only a tap makes him bark" {
 
 test "a finger that the browser cancels gives no order, and doesn't hold up the mouse" {
   var hand = Hand()
-  hand.press(finger(1, 20))
+  expect not hand.press(finger(1, 20))
   hand.cancel(finger(1, 20))
   hand.pass_time(1000.0)
   expect hand.aim is none
@@ -81,7 +81,7 @@ test "each click is one bark, and the dog follows the mouse all through it" (
           clicks += 1
           expect barks == clicks
         } else {
-          hand.press(mouse(x))
+          if hand.press(mouse(x)) { barks += 1 }
         }
 
         is_down = not is_down
@@ -90,4 +90,18 @@ test "each click is one bark, and the dog follows the mouse all through it" (
 
     expect hand.aim == vec2(F64(x), 50.0)
   }
+}
+
+test "the mouse's other buttons don't make the dog bark" {
+  var hand = Hand()
+  event = PointerEvent { ..mouse(20), button: each(1, 2) }
+  expect not hand.press(event) and not hand.lift(event)
+}
+
+test "a pen sends the dog at once, and only makes him bark with a tap" {
+  var hand = Hand()
+  x: u8 = each(20, 90)
+  expect not hand.press(PointerEvent { ..mouse(20), pen: true }) and hand.aim == vec2(20.0, 50.0)
+  _ = hand.move(PointerEvent { ..mouse(x), pen: true })
+  expect hand.lift(PointerEvent { ..mouse(x), pen: true }) == (x == 20)
 }
