@@ -4,7 +4,7 @@ Five farms share one moor, and their 2,500 sheep are mingled all over it. You ha
 
 - **Point,** or use the arrow keys, to send the dog. The pale ground round him is where a sheep would see him and mind him. Keep him still and he lies down, which eases the pressure.
 - **Click,** tap or press B to bark.
-- **Scroll,** pinch or press Z and X to zoom. A close view follows the dog.
+- **Scroll,** pinch or press Z and X to zoom. A close view follows the dog. Two fingers only move the view, and never send him.
 - **Pause,** or press P, for the full count or a new day. After sunset you can work on by moonlight.
 
 A shepherd calls in the farm's own sheep when they come near the gate, and keeps its ewes from leaving. Strangers walk out again once they're calm. For a late start or a smaller flock, add `?hour=17` or `?ewes=40` (for each farm, up to 400) to the address.
@@ -14,6 +14,13 @@ It's written in Stet, and needs a browser that has WebGPU.
     stet run     # serves it at http://127.0.0.1:8080
     stet prove
     stet test    # takes some minutes, since it draws the page without a real GPU
+
+## Open questions for the owner
+
+1. **Should frightened sheep crowd together inside a pen?** The spec makes no exception, but they only do so on the hill. In a pen they scatter round the wall, and strangers walk out once they're calm. Crowding there would cost time on every tick, and change how a pen fills.
+2. **Should every sheep leave a track that can be seen?** One in twelve cuts a rut, so that the lines don't run together into mud. The others leave only faint prints, which show on grass in a close view, hardly in heather, and not at all from far off.
+3. **Should a day be harder to lose?** "Start a new day" doesn't ask first, and the count opens by itself at sunset, where a click that was meant as a bark could land on that button. Nothing is kept after a reload.
+4. **Should a finger that's held still make the dog bark when it's lifted?** It does, however long it was down. So on a touch screen, only a drag sends him quietly.
 
 ## The rules
 
@@ -25,18 +32,19 @@ What's proved of a tick is claimed by `Day.step`, which is what the page calls, 
 | A sheep reacts only to a dog it can see past the walls. | If he's behind a wall or out of reach, she does in that tick exactly what she'd do on a moor with no dog, so she neither flees nor grows more afraid. Otherwise she's frightened, and chooses to flee from where he stands, unless she's a lamb that can see its mother. | That this choice takes her away from him. That she feels nothing of sheep who are behind a wall (see below). |
 | A lamb that can see its mother follows her before anyone else. | It chooses to follow her just when no wall is between them, at any distance, and then the dog makes no difference to its step. Its mother is a ewe of its own farm. | That this choice takes it to her, and keeps it with her as she runs in a driven crowd. |
 | Walls and pens hold. | No sheep's step crosses a wall, and no ewe leaves her own pen. | That the boundary has no gap, and that a pen's only gap is its gate. |
-| Tracks stay. | A sheep who steps onto new ground leaves a print there. No tick makes any ground less worn, or marks ground that has no sheep on it. | How deeply they cut it, and that the ruts are drawn where they are. |
+| Tracks stay. | A sheep who steps onto new ground marks it, though the mark may be too faint to see. No tick makes any ground less worn, or marks ground that has no sheep on it. | That some cut ruts deep enough to see, and that the ruts are drawn where they are. |
 
-A sheep who can't see the dog may still be jostled by neighbors who can, and while she's frightened she runs with them, but only if she can see those neighbors. An earlier fright takes up to five seconds to wear off. Only walls block her view, and hills, trees and mist don't.
+A sheep who can't see the dog may still be jostled by neighbors who can, and while she's frightened she runs with them, but only if she can see those neighbors. An earlier fright takes up to five seconds to wear off, and for 35 more she hurries home without grazing. Only walls block her view, and hills, trees and mist don't.
 
 Where the proofs stop:
 - **Sight** is proved both ways: a wall is found to be in the way just when it has a point in common with the line of sight.
 - **Neighbors.** It's proved that two sheep don't push each other through a wall, and that of those in one square of the moor, a sheep heeds just the ones that she can see. Adding those up into all that she feels is only tested, against the same flock with the hidden ones taken away.
 - **Motion.** Sheep who never moved would keep every claim, so all steering is only tested, and so is the dog's. So is which square of ground a place is in.
+- **Fear.** A dog who reached nobody would keep every claim too. How far he reaches, and how soon a fright wears off, are only tested.
 - **Panics.** The claims are about calls that return. An index or a sum that isn't proved safe is checked at run time.
-- **The page.** That it steps the day and shows it is only tested, and nothing about the picture is proved.
+- **The page.** That it steps the day, obeys the player and keeps the dog in view is only tested. Nothing about the picture is proved.
 
-It's also only tested that frightened sheep bunch, that calm ones sort themselves and find their way home, and that a scripted dog can pen all 2,500 by sunset on each of the first two days. Page tests look in the picture for the ground, walls, shadows, ewes, lambs, dog, bark, tracks, flags, shepherds, trees and geese, and read the page's text. Nothing checks the single hoofprints that a close view shows. It has only been drawn on a software GPU, so its frame rate on a real one hasn't been measured.
+It's also only tested that frightened sheep bunch on the hill, that calm ones sort themselves and find their way home, and that a scripted dog can pen all 2,500 by sunset on each of the first two days. Page tests look in the picture for the ground, walls, shadows, ewes, lambs, dog, bark, tracks, flags, shepherds, trees and geese, and read the page's text. Nothing checks the single hoofprints that a close view shows. It has only been drawn on a software GPU, so its frame rate on a real one hasn't been measured.
 
 ## The code
 
@@ -44,6 +52,6 @@ It's all in site/src.
 
 - **rules/** is the world, which moves on the CPU twenty times a second. Start with day.stet, and then read promises.stet, flock.stet, sheep.stet and mind.stet. Places are whole millimeters, so that sight is exact.
 - **picture/** draws a day, starting from scene.stet. There are no images: each shape is cut out of a quad by its shader.
-- The files beside them are the page. game.stet has its loop.
+- The files beside them are the page. game.stet has its loop, and hand.stet tells a click, a drag and a pinch apart.
 
 The page uses Stet's look, dialog, toasts, shortcuts, data_table and gestures, and zoomable's rules and buttons. It leaves out the `Zoomable` frame, since that pans on a drag and on the arrow keys, which here send the dog. The bar under the moor is a plain list and not a data_table, since it's one strip of five live figures. The full count is a data_table.
