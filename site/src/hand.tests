@@ -105,3 +105,21 @@ test "a pen sends the dog at once, and only makes him bark with a tap" {
   _ = hand.move(PointerEvent { ..mouse(x), pen: true })
   expect hand.lift(PointerEvent { ..mouse(x), pen: true }) == (x == 20)
 }
+
+test "a finger or a pen that stays in place sends the dog, and barks only if it's soon lifted" {
+  (held, barks) = each((100.0, true), (300.0, true), (301.0, false), (5000.0, false))
+  is_pen = each(false, true)
+  landing = PointerEvent { ..mouse(20), touch: not is_pen, pen: is_pen, time_stamp: 9000.0 }
+  var hand = Hand()
+  expect not hand.press(landing)
+  hand.pass_time(9000.0 + held)
+  expect hand.lift(PointerEvent { ..landing, time_stamp: 9000.0 + held }) == barks
+  expect hand.aim == vec2(20.0, 50.0)
+}
+
+test "a mouse button that's held gives one bark, as it goes down" {
+  var hand = Hand()
+  expect hand.press(mouse(20))
+  hand.pass_time(5000.0)
+  expect not hand.lift(PointerEvent { ..mouse(20), time_stamp: 5000.0 })
+}
