@@ -123,3 +123,40 @@ test "a mouse button that's held gives one bark, as it goes down" {
   hand.pass_time(5000.0)
   expect not hand.lift(PointerEvent { ..mouse(20), time_stamp: 5000.0 })
 }
+
+// A browser's times have a fraction, so these are in tenths of a millisecond.
+type Tenths = Int where 0 <= it <= 6000
+
+// A finger or a pen lands, is held, and is lifted. One that wanders goes far off and comes back.
+data Press { is_pen: Bool, gap: u16, held: Tenths, wanders: Bool, is_mouse_clicked: Bool }
+
+test "of any presses by a finger or a pen, just those that are still and short are barks" (
+  presses: List<Press>,
+) {
+  var hand = Hand(), now = 0
+  for k, press in presses {
+    now += press.gap
+    landing = PointerEvent {
+      ..finger(k + 1, 20, F64(now) / 10.0),
+      touch: not press.is_pen,
+      pen: press.is_pen,
+    }
+
+    expect not hand.press(landing)
+    if press.wanders {
+      for x in [90.0, 20.0] { _ = hand.move(PointerEvent { ..landing, x }) }
+    }
+
+    now += press.held
+    time_stamp = F64(now) / 10.0
+    hand.pass_time(time_stamp)
+    if press.is_mouse_clicked {
+      click = PointerEvent { ..mouse(20), time_stamp }
+      expect hand.press(click) and not hand.lift(click)
+    }
+
+    expect hand.lift(PointerEvent { ..landing, time_stamp })
+      == (press.held <= 3000 and not press.wanders)
+    expect hand.aim == vec2(20.0, 50.0)
+  }
+}
