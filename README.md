@@ -3,7 +3,7 @@
 Five farms share one moor, and their 2,500 sheep are mingled all over it. You have a dog, and twelve minutes from sunrise to sunset, to get each farm's 500 into the stone pen that flies its color. Frightened sheep crowd together, and calm ones make for the hill where they were raised. So press a mixed flock and then ease off, and it unravels into streams of one color. Their tracks stay in the heather all day.
 
 - **Point,** or use the arrow keys, to send the dog. The pale ground round him is where a sheep would see him and mind him. Keep him still and he lies down, which eases the pressure.
-- **Click,** tap or press B to bark.
+- **Click,** tap or press B to bark. A tap is a finger or a pen that stays in place and is lifted within 300 ms. One that rests or drags sends him quietly.
 - **Scroll,** pinch or press Z and X to zoom. A close view follows the dog. Two fingers only move the view, and never send him.
 - **Pause,** or press P, for the full count or a new day. After sunset you can work on by moonlight.
 
@@ -20,7 +20,6 @@ It's written in Stet, and needs a browser that has WebGPU.
 1. **Should frightened sheep crowd together inside a pen?** The spec makes no exception, but they only do so on the hill. In a pen they scatter round the wall, and strangers walk out once they're calm. Crowding there would cost time on every tick, and change how a pen fills.
 2. **Should every sheep leave a track that can be seen?** One in twelve cuts a rut, so that the lines don't run together into mud. The others leave only faint prints, which show on grass in a close view, hardly in heather, and not at all from far off.
 3. **Should a day be harder to lose?** "Start a new day" doesn't ask first, and the count opens by itself at sunset, where a click that was meant as a bark could land on that button. Nothing is kept after a reload.
-4. **Should a finger that's held still make the dog bark when it's lifted?** It does, however long it was down. So on a touch screen, only a drag sends him quietly.
 
 ## The rules
 

@@ -43,3 +43,24 @@ test "a click makes the dog bark, even though the mouse is moving" {
   look(tab)
   expect brightness(color_of(tab, far_off)) > before + 5
 }
+
+test "a finger that has rested lifts quietly, and a tap makes the dog bark" {
+  set_time_limit(20m)
+  tab = open_moor("/?ewes=1")
+  (place, far_off) = (at(215.0, 14.0), at(262.0, 14.0))
+  pixel = pixel_of(tab, place)
+  tab.finger_down(css("canvas"), pixel.x, pixel.y)
+  wait(5s)
+  look(tab)
+  expect shows_dog(tab, place)
+  before = brightness(color_of(tab, far_off))
+  tab.finger_up()
+  look(tab)
+  expect (brightness(color_of(tab, far_off)) - before).abs() <= 2
+
+  tab.finger_down(css("canvas"), pixel.x, pixel.y)
+  wait(300ms)
+  tab.finger_up()
+  look(tab)
+  expect brightness(color_of(tab, far_off)) > before + 5
+}

@@ -7,14 +7,20 @@ import ./rules/point { Vector }
 // A finger that lands may be the first of a pinch, so it waits this long for another.
 const longest_wait = 150.0
 
-// A pinch lasts until its last finger has left.
-type Grip = pointing | waiting(pixel: Vector, since: F64) | pinching
+// A finger or a pen that's down for longer than this is resting. The extra microsecond is for the
+// rounding of times that have a fraction.
+const longest_tap = 300.001
 
-// `aim` is the pixel that the dog is being sent to. `pointers` has only fingers and pens.
+// A pinch lasts until its last finger has left.
+type Grip = pointing | waiting(pixel: Vector) | pinching
+
+// `aim` is the pixel that the dog is being sent to. `pointers` has only fingers and pens, and
+// `landed` is when the latest of them came down.
 pub type Hand {
   pub readonly aim: Vector? = none,
   grip: Grip = :pointing,
   pointers: gestures.Pointers,
+  landed: F64 = 0.0,
 }
 
 pub fn Hand.new() -> Hand { Hand { pointers: gestures.Pointers() } }
@@ -28,10 +34,11 @@ pub fn Hand.press(edit self, event: PointerEvent) -> Bool {
   }
 
   @pointers.press(event)
+  @landed = event.time_stamp
   if @pointers.count() > 1 {
     (@grip, @aim) = (:pinching, none)
   } else if event.touch {
-    (@grip, @aim) = (:waiting(pixel_of(event), event.time_stamp), none)
+    (@grip, @aim) = (:waiting(pixel_of(event)), none)
   } else {
     @point_at(pixel_of(event))
   }
@@ -44,7 +51,7 @@ pub fn Hand.move(edit self, event: PointerEvent) -> Motion? {
   motion = @pointers.move(event)
   match @grip {
     :pointing => @point_at(pixel_of(event))
-    :waiting(_, since) => @grip = :waiting(pixel_of(event), since)
+    :waiting(_) => @grip = :waiting(pixel_of(event))
     :pinching => if @pointers.count() > 1 { return motion }
   }
 
@@ -53,13 +60,13 @@ pub fn Hand.move(edit self, event: PointerEvent) -> Motion? {
 
 // Call this on each frame.
 pub fn Hand.pass_time(edit self, now: F64) {
-  if @grip is :waiting(pixel, since) and now - since >= longest_wait { @point_at(pixel) }
+  if @grip is :waiting(pixel) and now - @landed >= longest_wait { @point_at(pixel) }
 }
 
 // Returns whether it was a tap, which makes the dog bark.
 pub fn Hand.lift(edit self, event: PointerEvent) -> Bool {
-  is_tap = @pointers.lift(event)
-  if @grip is :waiting(_, _) { @point_at(pixel_of(event)) }
+  is_tap = @pointers.lift(event) and event.time_stamp - @landed <= longest_tap
+  if @grip is :waiting(_) { @point_at(pixel_of(event)) }
   if @pointers.count() == 0 { @grip = :pointing }
   is_tap
 }
