@@ -19,6 +19,18 @@ pub fn open_moor(address: Str = "/") -> BrowserTab {
   tab
 }
 
+// The same, for a test that never looks at the picture, which is much quicker.
+pub fn open_undrawn_moor(address: Str = "/") -> BrowserTab {
+  tab = open_blank_tab()
+  tab.add_gpu()
+  tab.resize(1000, 624)
+  tab.set_frame_rate(5)
+  tab.set_gpu_drawing(false)
+  tab.visit(address)
+  wait(600ms)
+  tab
+}
+
 pub fn look(tab: BrowserTab) {
   tab.set_gpu_drawing(true)
   wait(200ms)

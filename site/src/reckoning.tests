@@ -1,5 +1,7 @@
-import test_tabs { css, role, wait }
-import ./looking { brightness, color_of, open_moor, send_dog, twin_day }
+import test_tabs { BrowserTab, becomes_true, css, role, wait }
+import vectors { vec2 }
+import ./looking { brightness, color_of, open_moor, open_undrawn_moor, send_dog, twin_day }
+import ./rules/point { Vector }
 import ./rules/shepherding
 
 with test_tabs
@@ -55,4 +57,38 @@ test "each full pen is announced, and the last one ends the gather" {
 
   expect tab.is_visible("The moor is clear")
   expect tab.has_text(role(:dialog), "you had penned 10 of the 10 sheep.")
+}
+
+// Moves the mouse to a pixel of the window, whatever is there.
+fn point_to(tab: BrowserTab, pixel: Vector) { tab.point_at(css("main"), pixel.x, pixel.y) }
+
+fn click_at(tab: BrowserTab, pixel: Vector) {
+  point_to(tab, pixel)
+  tab.pointer_down()
+  tab.pointer_up()
+}
+
+// Returns just as the count opens.
+fn open_at_sunset() -> BrowserTab {
+  tab = open_undrawn_moor("/?hour=18&ewes=4")
+  wait(59s)
+  expect becomes_true(3s, () => tab.is_visible("The sun has set"))
+  tab
+}
+
+test "clicks that were meant as barks leave the count open at sunset, and the day as it was" {
+  set_time_limit(20m)
+  tab = open_at_sunset()
+  wait(500ms)
+  for button in ["Start a new day", "Work on by moonlight"] {
+    tab.click(button)
+    expect tab.texts(css("dialog h2")) == ["The sun has set"]
+  }
+
+  wait(2s)
+  click_at(tab, vec2(100.0, 100.0))
+  expect tab.texts(css("dialog h2")) == ["The sun has set"]
+  expect tab.texts(role(:timer)) == ["Day 1, 7:00 pm"]
+  tab.click("Work on by moonlight")
+  expect tab.count(css("dialog")) == 0
 }
