@@ -1,4 +1,5 @@
 // The page.
+import widgets/dialog
 import widgets/toasts
 import ./advice { Advice }
 import ./game
@@ -6,6 +7,9 @@ import ./keys
 import ./reckoning { Reckoning }
 import ./scoreboard { Scoreboard }
 import ./stage { Stage }
+
+// Nothing on the page starts a new day unless the player has been asked, and has agreed.
+claim before game.start_next_day() { dialog.confirm returned true }
 
 view Page() {
   <main class="dark" on.keydown={keys.press(event)}>

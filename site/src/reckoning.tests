@@ -1,4 +1,4 @@
-import test_tabs { BrowserTab, becomes_true, css, role, wait }
+import test_tabs { BoundingBox, BrowserTab, becomes_true, css, role, wait }
 import vectors { vec2 }
 import ./looking { brightness, color_of, open_moor, open_undrawn_moor, send_dog, twin_day }
 import ./rules/point { Vector }
@@ -59,14 +59,36 @@ test "each full pen is announced, and the last one ends the gather" {
   expect tab.has_text(role(:dialog), "you had penned 10 of the 10 sheep.")
 }
 
-// Moves the mouse to a pixel of the window, whatever is there.
-fn point_to(tab: BrowserTab, pixel: Vector) { tab.point_at(css("main"), pixel.x, pixel.y) }
+type Device = mouse | finger
 
-fn click_at(tab: BrowserTab, pixel: Vector) {
-  point_to(tab, pixel)
-  tab.pointer_down()
-  tab.pointer_up()
+// Presses on a pixel of the window, whatever is there. An open dialog covers all of it.
+fn press_at(tab: BrowserTab, pixel: Vector, device: Device) {
+  cover = [css("dialog.confirm"), css("dialog")].first_where(target => tab.is_visible(target))
+    else css("main")
+  box = tab.bounding_box(cover)
+  (x, y) = (pixel.x - box.x, pixel.y - box.y)
+  match device {
+    :mouse => {
+      tab.point_at(cover, x, y)
+      tab.pointer_down()
+    }
+    :finger => tab.finger_down(cover, x, y)
+  }
 }
+
+fn let_go(tab: BrowserTab, device: Device) {
+  match device {
+    :mouse => tab.pointer_up()
+    :finger => tab.finger_up()
+  }
+}
+
+fn click_at(tab: BrowserTab, pixel: Vector, device: Device = :mouse) {
+  press_at(tab, pixel, device)
+  let_go(tab, device)
+}
+
+fn middle_of(box: BoundingBox) -> Vector { vec2(box.x + box.width / 2.0, box.y + box.height / 2.0) }
 
 // Returns just as the count opens.
 fn open_at_sunset() -> BrowserTab {
@@ -90,5 +112,40 @@ test "clicks that were meant as barks leave the count open at sunset, and the da
   expect tab.texts(css("dialog h2")) == ["The sun has set"]
   expect tab.texts(role(:timer)) == ["Day 1, 7:00 pm"]
   tab.click("Work on by moonlight")
+  expect tab.count(css("dialog")) == 0
+}
+
+test "no press that begins before the count has been open for a second does anything to it" {
+  set_time_limit(20m)
+  device = each(Device.all)
+  tab = open_undrawn_moor("/?hour=18&ewes=1")
+
+  // This one is under way as the sun sets, and is over "Start a new day" once that has appeared.
+  under_way = vec2(448.0, 457.0)
+  wait(59300ms)
+  press_at(tab, under_way, device)
+  expect tab.count(css("dialog")) == 0
+  wait(100ms)
+  expect tab.is_visible("The sun has set")
+  shown = tab.screen()
+  let_go(tab, device)
+  expect tab.screen() == shown
+
+  controls = tab.bounding_boxes(css("dialog :is(.row button, summary)")).map(middle_of)
+  expect controls.size == 3 and (controls[1] - under_way).length() < 15.0
+  for pause in [0ms, 500ms, 499ms] {
+    wait(pause)
+    for pixel in controls + [vec2(100.0, 100.0), vec2(500.0, 200.0)] {
+      click_at(tab, pixel, device)
+      expect tab.screen() == shown and tab.is_focused("Work on by moonlight")
+    }
+  }
+
+  // What matters is when a press began, and not when it ended.
+  press_at(tab, controls[0], device)
+  wait(1ms)
+  let_go(tab, device)
+  expect tab.screen() == shown
+  click_at(tab, controls[0], device)
   expect tab.count(css("dialog")) == 0
 }
