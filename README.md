@@ -7,6 +7,10 @@ Five farms share one moor, and their 2,500 sheep are mingled all over it. You ha
 - **Scroll,** pinch or press Z and X to zoom. A close view follows the dog. Two fingers only move the view, and never send him.
 - **Pause,** or press P, for the full count or a new day. After sunset you can work on by moonlight.
 
+The count also opens by itself, at sunset or when the moor is clear. It then ignores each click or tap that began before it had been open for one second, and a click outside never closes it. Its buttons do, and so does Escape. The keyboard never has to wait, and nor does a count that you open with Pause.
+
+"Start a new day" always asks first, since the day's count and tracks will be lost. Keeping the day has the focus, Escape keeps it too, and both lead back to the count. The day stands still throughout, and a double click or double tap can't both ask and agree. A reload loses the day.
+
 A shepherd calls in the farm's own sheep when they come near the gate, and keeps its ewes from leaving. Strangers walk out again once they're calm. For a late start or a smaller flock, add `?hour=17` or `?ewes=40` (for each farm, up to 400) to the address.
 
 It's written in Stet, and needs a browser that has WebGPU.
@@ -19,7 +23,6 @@ It's written in Stet, and needs a browser that has WebGPU.
 
 1. **Should frightened sheep crowd together inside a pen?** The spec makes no exception, but they only do so on the hill. In a pen they scatter round the wall, and strangers walk out once they're calm. Crowding there would cost time on every tick, and change how a pen fills.
 2. **Should every sheep leave a track that can be seen?** One in twelve cuts a rut, so that the lines don't run together into mud. The others leave only faint prints, which show on grass in a close view, hardly in heather, and not at all from far off.
-3. **Should a day be harder to lose?** "Start a new day" doesn't ask first, and the count opens by itself at sunset, where a click that was meant as a bark could land on that button. Nothing is kept after a reload.
 
 ## The rules
 
@@ -32,6 +35,8 @@ What's proved of a tick is claimed by `Day.step`, which is what the page calls, 
 | A lamb that can see its mother follows her before anyone else. | It chooses to follow her just when no wall is between them, at any distance, and then the dog makes no difference to its step. Its mother is a ewe of its own farm. | That this choice takes it to her, and keeps it with her as she runs in a driven crowd. |
 | Walls and pens hold. | No sheep's step crosses a wall, and no ewe leaves her own pen. | That the boundary has no gap, and that a pen's only gap is its gate. |
 | Tracks stay. | A sheep who steps onto new ground marks it, though the mark may be too faint to see. No tick makes any ground less worn, or marks ground that has no sheep on it. | That some cut ruts deep enough to see, and that the ruts are drawn where they are. |
+| No click or tap that's meant for the dog loses the day. | No part of the page starts a new day unless it has just asked, and the answer was yes. | That a stray click can't give that answer: the count's first second, double clicks and taps, and that the answer isn't drawn where the button that asks was. |
+| A finger or a pen that rests or drags never makes him bark. | | All of it. |
 
 A sheep who can't see the dog may still be jostled by neighbors who can, and while she's frightened she runs with them, but only if she can see those neighbors. An earlier fright takes up to five seconds to wear off, and for 35 more she hurries home without grazing. Only walls block her view, and hills, trees and mist don't.
 
@@ -51,6 +56,6 @@ It's all in site/src.
 
 - **rules/** is the world, which moves on the CPU twenty times a second. Start with day.stet, and then read promises.stet, flock.stet, sheep.stet and mind.stet. Places are whole millimeters, so that sight is exact.
 - **picture/** draws a day, starting from scene.stet. There are no images: each shape is cut out of a quad by its shader.
-- The files beside them are the page. game.stet has its loop, and hand.stet tells a click, a drag and a pinch apart.
+- The files beside them are the page. game.stet has its loop, hand.stet tells a click, a tap, a drag and a pinch apart, and shield.stet keeps stray clicks off the count.
 
 The page uses Stet's look, dialog, toasts, shortcuts, data_table and gestures, and zoomable's rules and buttons. It leaves out the `Zoomable` frame, since that pans on a drag and on the arrow keys, which here send the dog. The bar under the moor is a plain list and not a data_table, since it's one strip of five live figures. The full count is a data_table.

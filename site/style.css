@@ -71,6 +71,11 @@ canvas { position: absolute; width: 100%; height: 100%; touch-action: none; curs
 .row-title { white-space: nowrap; }
 .toasts { --toasts-inset: auto 1rem 9rem auto; }
 
+/* In a short window, the middle would put the answers over the button that asks. */
+@media (max-height: 400px) {
+  dialog.confirm { margin-top: 1rem; }
+}
+
 @media (max-width: 1270px) {
   .scoreboard { gap: 0.5rem; font-size: 0.8rem; }
   .scoreboard li { padding: 0 0.4rem; }

@@ -20,7 +20,9 @@ view Page() {
       <Advice/>
     }
     <Scoreboard/>
-    if game.is_counting { <Reckoning/> }
+    if game.open_count is some(opening) { <Reckoning opening={opening}/> }
+    // A press doesn't move the focus, or a double tap could leave it on the wrong answer.
+    <div on.mousedown={event.prevent_default()}><dialog.ConfirmDialog/></div>
     <toasts.ToastList/>
   </main>
 }

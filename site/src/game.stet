@@ -20,12 +20,15 @@ const longest_frame_seconds = 0.25
 // Each GPU that the browser gives has a new number, since what was on the last one is gone.
 pub type GpuState = sought | missing | ready(Int)
 
+// How the full count came to be open.
+pub type Opening = on_request | by_itself
+
 pub var gpu_state = GpuState.sought
 pub var day_number = 1
 pub var minutes: Size = 0
 pub var counts: List<Count> = []
 pub var phase = Phase.gathering
-pub var is_counting = false
+pub var open_count: Opening? = none
 var screen: HTMLCanvasElement? = none
 
 // A lamb may slip out of a full pen and back, but that's only news once.
@@ -33,8 +36,8 @@ var announced_phases = Set<Phase>()
 var finished_farms = Set<Farm>()
 
 pub fn show_on(canvas: HTMLCanvasElement) { @screen = canvas }
-pub fn take_count() { @is_counting = true }
-pub fn carry_on() { @is_counting = false }
+pub fn take_count() { @open_count = :on_request }
+pub fn carry_on() { @open_count = none }
 
 pub fn start_next_day() {
   @day_number += 1
@@ -92,7 +95,7 @@ fn play_while_gpu_lasts(edit today: Day, canvas: HTMLCanvasElement) {
     now = await Window.next_frame()
     if @gpu_state != first_gpu { return }
     gap = (now - replace(edit last_frame, now)) / 1000.0
-    seconds = if @is_counting { 0.0 } else { min(gap, longest_frame_seconds) }
+    seconds = if @open_count is not none { 0.0 } else { min(gap, longest_frame_seconds) }
     unspent += seconds
     while unspent >= tick_seconds {
       tick(edit today)
@@ -120,7 +123,7 @@ fn report(today: Day) {
 }
 
 fn announce(today: Day) {
-  if @announced_phases.add(today.phase()) { take_count() }
+  if @announced_phases.add(today.phase()) { @open_count = :by_itself }
   for farm in Farm.all {
     count = today.counts[Int(farm)]
     if count.penned == count.total() and @finished_farms.add(farm) {

@@ -6,16 +6,18 @@ import ./game
 
 pub type Order = north | south | west | east | bark | closer | farther | pause
 
-pub const commands: List<Command<Order>> = [
-  Command { id: :north, label: "Send the dog north", keys: "up" },
-  Command { id: :south, label: "Send the dog south", keys: "down" },
-  Command { id: :west, label: "Send the dog west", keys: "left" },
-  Command { id: :east, label: "Send the dog east", keys: "right" },
-  Command { id: :closer, label: "Zoom in", keys: "z" },
-  Command { id: :farther, label: "Zoom out", keys: "x" },
-  Command { id: :bark, label: "Bark", keys: "b" },
-  Command { id: :pause, label: "Pause", keys: "p" },
-]
+pub fn commands() -> List<Command<Order>> {
+  [
+    Command { id: :north, label: "Send the dog north", keys: "up" },
+    Command { id: :south, label: "Send the dog south", keys: "down" },
+    Command { id: :west, label: "Send the dog west", keys: "left" },
+    Command { id: :east, label: "Send the dog east", keys: "right" },
+    Command { id: :closer, label: "Zoom in", keys: "z" },
+    Command { id: :farther, label: "Zoom out", keys: "x" },
+    Command { id: :bark, label: "Bark", keys: "b" },
+    Command { id: :pause, label: "Pause", keys: "p" },
+  ]
+}
 
 // Each press of an arrow sends the dog this many meters farther.
 const stride = 6.0
@@ -23,7 +25,7 @@ const stride = 6.0
 var listener = shortcuts.Listener()
 
 pub fn press(event: KeyEvent) {
-  order = @listener.press(event, commands) else return
+  order = @listener.press(event, commands()) else return
   match order {
     :north => controls.nudge(vec2(0.0, -stride))
     :south => controls.nudge(vec2(0.0, stride))

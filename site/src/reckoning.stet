@@ -4,12 +4,13 @@ import fields
 import extra/data_table
 import widgets/dialog
 import widgets/shortcuts
-import ./game
+import ./game { Opening }
 import ./keys
 import ./rules/day { Phase }
 import ./rules/farms { Farm }
 import ./rules/tally { Count }
 import ./scoreboard { Dye, clock }
+import ./shield { Shield }
 
 data Row { farm: Text, on_hill: Int, penned: Int, astray: Int, total: Int }
 Row is fields.Fields
@@ -36,26 +37,54 @@ fn row_of(farm: Farm, count: Count) -> Row {
   }
 }
 
-pub view Reckoning() {
+// The count stays open under the question, so the day goes on standing still. Stet itself drops the
+// second half of a double click or tap, which could otherwise land on the answer.
+action ask_for_new_day() {
+  skip if running
+
+  is_agreed = await dialog.confirm(
+    "Start a new day?",
+    detail: "This day's count and tracks will be lost.",
+    accept: "Start again",
+    decline: "Keep this day",
+    is_destructive: true,
+  )
+  if is_agreed { game.start_next_day() }
+}
+
+// A click outside closes a Dialog, but not an AlertDialog.
+pub view Reckoning(opening: Opening) {
+  if opening == :on_request {
+    <dialog.Dialog aria-label="The count" class="reckoning" on.close={game.carry_on()}>
+      <FullCount/>
+    </dialog.Dialog>
+  } else {
+    <Shield>
+      <dialog.AlertDialog aria-label="The count" class="reckoning" on.close={game.carry_on()}>
+        <FullCount/>
+      </dialog.AlertDialog>
+    </Shield>
+  }
+}
+
+view FullCount() {
   live penned = game.counts.sum(count => Int(count.penned))
   live total = game.counts.sum(count => count.total())
 
-  <dialog.Dialog aria-label="The count" class="reckoning" on.close={game.carry_on()}>
-    <div class="stack">
-      <h2>{heading(game.phase)}</h2>
-      <p>
-        "By {clock(game.minutes)}, you had penned {@penned.with_commas()} of the {@total.with_commas()} sheep."
-      </p>
-      <CountTable/>
-      <div class="row">
-        <button type="button" class="primary" autofocus on.click={game.carry_on()}>
-          {way_back(game.phase)}
-        </button>
-        <button type="button" on.click={game.start_next_day()}>"Start a new day"</button>
-      </div>
-      <details><summary>"Keys"</summary><shortcuts.Sheet commands={keys.commands}/></details>
+  <div class="stack">
+    <h2>{heading(game.phase)}</h2>
+    <p>
+      "By {clock(game.minutes)}, you had penned {@penned.with_commas()} of the {@total.with_commas()} sheep."
+    </p>
+    <CountTable/>
+    <div class="row">
+      <button type="button" class="primary" autofocus on.click={game.carry_on()}>
+        {way_back(game.phase)}
+      </button>
+      <button type="button" on.click={ask_for_new_day()}>"Start a new day"</button>
     </div>
-  </dialog.Dialog>
+    <details><summary>"Keys"</summary><shortcuts.Sheet commands={keys.commands()}/></details>
+  </div>
 }
 
 view CountTable() {

@@ -1,7 +1,7 @@
-import test_tabs { BoundingBox, BrowserTab, becomes_true, css, role, wait }
+import test_tabs { BoundingBox, BrowserTab, becomes_true, css, open_tab, role, wait }
 import vectors { vec2 }
 import ./looking { brightness, color_of, open_moor, open_undrawn_moor, send_dog, twin_day }
-import ./rules/point { Vector }
+import ./rules/point { Vector, at }
 import ./rules/shepherding
 
 with test_tabs
@@ -15,6 +15,7 @@ test "the day stands still for the count, and a new one starts at sunrise" {
   expect tab.is_visible("The count so far")
   expect tab.is_visible("By 7:02 am, you had penned 0 of the 2,500 sheep.")
   tab.click("Start a new day")
+  tab.click("Start again")
   wait(1600ms)
   expect tab.count(role(:dialog)) == 0
   expect tab.texts(role(:timer)) == ["Day 2, 7:01 am"]
@@ -148,4 +149,123 @@ test "no press that begins before the count has been open for a second does anyt
   expect tab.screen() == shown
   click_at(tab, controls[0], device)
   expect tab.count(css("dialog")) == 0
+}
+
+test "the keyboard never waits, and a count that was asked for doesn't either" {
+  set_time_limit(20m)
+  tab = open_at_sunset()
+  tab.press_in("Start a new day", "enter")
+  expect tab.is_focused("Keep this day")
+  tab.press("enter")
+  expect tab.texts(css("dialog h2")) == ["The sun has set"]
+  match each("enter", "escape") {
+    "enter" => tab.press_in("Work on by moonlight", "enter")
+    else => tab.press("escape")
+  }
+
+  expect tab.count(css("dialog")) == 0
+  for pixel in [vec2(300.0, 457.0), vec2(100.0, 100.0)] {
+    tab.click("Pause")
+    expect tab.is_visible("The sun has set")
+    click_at(tab, pixel)
+    expect tab.count(css("dialog")) == 0
+  }
+
+  tab.press("p")
+  tab.press_in("Start a new day", "enter")
+  tab.press_in("Start again", "enter")
+  expect tab.texts(role(:timer)) == ["Day 2, 6:00 pm"]
+}
+
+test "a press that's held while the last sheep is penned asks nothing when it's let go" {
+  set_time_limit(20m)
+  tab = open_undrawn_moor("/?ewes=1")
+  var twin = twin_day(1)
+  for farm in Farm.all {
+    way = shepherding.ways_to_pen(twin, farm)
+    while shepherding.next_goal(twin, farm, way) is some(goal) {
+      send_dog(tab, goal)
+      for _ in 0..8 { twin.step(goal) }
+      if twin.phase() == :gathered { tab.pointer_down() }
+      wait(400ms)
+    }
+  }
+
+  expect tab.is_visible("The moor is clear")
+  wait(2s)
+  tab.point_at("Start a new day", 20.0, 10.0)
+  tab.pointer_up()
+  expect tab.texts(css("dialog h2")) == ["The moor is clear"]
+
+  // It opened by itself, so a click outside does nothing.
+  click_at(tab, vec2(100.0, 100.0))
+  tab.click("Look at the tracks")
+  expect tab.count(css("dialog")) == 0
+}
+
+test "a new day is asked about first, and this one stands still until that's agreed" {
+  set_time_limit(20m)
+  tab = open_undrawn_moor("/?ewes=40")
+  send_dog(tab, at(110.0, 150.0))
+  wait(29600ms)
+  tab.click("Pause")
+  figures = tab.texts(css("tbody tr"))
+  expect not tab.has_text(css(".reckoning"), "penned 0 of")
+  tab.double_click("Start a new day")
+  expect tab.is_visible("This day's count and tracks will be lost.")
+  expect tab.is_focused("Keep this day")
+  wait(5s)
+  tab.press("escape")
+  expect tab.texts(css("dialog h2")) == ["The count so far"]
+  tab.click("Start a new day")
+  tab.click("Keep this day")
+  expect tab.texts(css("dialog h2")) == ["The count so far"]
+  expect tab.texts(role(:timer)) == ["Day 1, 7:30 am"] and tab.texts(css("tbody tr")) == figures
+
+  tab.click("Start a new day")
+  tab.click("Start again")
+  expect tab.count(css("dialog")) == 0 and tab.texts(role(:timer)) == ["Day 2, 7:00 am"]
+  expect tab.texts(css(".rest")) == List.filled(5, "50 on the hill")
+}
+
+// The boxes of the button that asks for a new day, and of the one that agrees to it.
+fn ask_and_agree(tab: BrowserTab) -> (BoundingBox, BoundingBox) {
+  tab.press("p")
+  ask = tab.bounding_box("Start a new day")
+  tab.press_in("Start a new day", "enter")
+  agree = tab.bounding_box("Start again")
+  for _ in 0..2 { tab.press("escape") }
+  (ask, agree)
+}
+
+test "a player who goes on clicking in one place can't both ask and agree, however slowly" {
+  set_time_limit(20m)
+  tab = open_tab("/?hour=19&ewes=1")
+  for width in [320, 390, 568, 1000] {
+    for height in [290, 320, 375, 410, 480, 624, 1000] {
+      tab.resize(width, height)
+      (ask, agree) = ask_and_agree(tab)
+      expect not ask.overlaps(agree)
+    }
+  }
+}
+
+test "a double click or tap only asks, even in a window so small that it ends on the answer" {
+  set_time_limit(20m)
+  tab = open_tab("/?ewes=1")
+  tab.resize(300, 250)
+  (ask, agree) = ask_and_agree(tab)
+  expect ask.overlaps(agree)
+  pixel = vec2(max(ask.x, agree.x), max(ask.y, agree.y)) + 3.0
+  tab.press("p")
+  if each(none, some(100ms), some(450ms)) is some(pause) {
+    click_at(tab, pixel, :finger)
+    wait(pause)
+    click_at(tab, pixel, :finger)
+  } else {
+    tab.point_at("Start a new day", pixel.x - ask.x, pixel.y - ask.y)
+    tab.double_click("Start a new day")
+  }
+
+  expect tab.is_focused("Keep this day") and tab.texts(role(:timer)) == ["Day 1, 7:00 am"]
 }
