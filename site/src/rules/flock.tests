@@ -164,3 +164,34 @@ test "lambs find their mothers in a driven crowd, and keep up as they run" {
   leave_alone(edit flock, moor, 6)
   expect lamb_gaps(flock).all(gap => gap < 5.0)
 }
+
+// Thirty ewes, three meters apart in six rows of five, in the middle of a pen.
+fn thirty_in(pen: Farm, owner: Farm) -> Flock {
+  var flock = Flock()
+  for k in 0..30 {
+    offset = vec2(F64(k % 5) - 2.0, F64(k / 5) - 2.5) * 3.0
+    flock.add_ewe(owner, owner.summit, Point.near(pen.pen.meters() + offset), F64(k) / 30.0)
+  }
+
+  flock
+}
+
+// The mean distance between two different sheep.
+fn spread(flock: Flock) -> F64 {
+  mean_gap(flock, (_, _) => true) * F64(flock.sheep.size) / F64(flock.sheep.size - 1)
+}
+
+test "frightened ewes crowd together in a pen, and once they're calm the strangers walk out" {
+  (pen, owner, moor) = (each(Farm.all), each(Farm.all), Moor())
+  var flock = thirty_in(pen, owner), dog = Dog(pens.around(pen, 0.0, each(20.5, 21.5)))
+  expect (spread(flock) - 8.75).abs() < 0.01
+  for tick in 0..6 * ticks_per_second {
+    dog.bark()
+    flock.step(moor, dog, F64(tick) * tick_seconds)
+  }
+
+  expect spread(flock) < 6.0
+  expect flock.sheep.all(one => pens.holds(pen, one.body.at))
+  leave_alone(edit flock, moor, 60)
+  expect flock.sheep.count(one => pens.holds(pen, one.body.at)) == if owner == pen { 30 } else { 0 }
+}
