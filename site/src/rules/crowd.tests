@@ -76,3 +76,43 @@ test "a sheep who's put on top of a wall feels nobody" {
   bodies = [Body(at(200.0, 110.0), 1.0), Body(at(201.0, 110.0), 1.0)]
   expect all_frightened(bodies, sight) == [Company {}, Company {}]
 }
+
+// The same body, moved by whole squares from in or near a pen to the open hill.
+fn out_on_hill(body: Body, pen: Farm) -> Body {
+  shift = (pen.pen.to(at(270.0, 70.0)) / 8.0).map(squares => squares.round() * 8.0)
+  Body { ..body, at: Point.near(body.at.meters() + shift) }
+}
+
+// They stand inside and outside the pen, round its gate or any other part of its wall.
+test "in or out of a pen, a sheep is drawn as on the hill, by just those on her side whom she sees" (
+  pen: Farm,
+  is_at_gate: Bool,
+  seed: Int,
+) {
+  var rng = random.new(seed)
+  middle = pens.around(pen, if is_at_gate { 0.0 } else { rng.float() * 6.3 }, 19.0).meters()
+  bodies = List.filled_by(60, k => {
+    place = Point.near(middle + (vec2(rng.float(), rng.float()) - 0.5) * 24.0)
+    Body { ..Body(place, 1.0), velocity: point.direction(F64(k)) }
+  })
+
+  stone = [pens.wall_of(pen)]
+  fright_one_in = 1 + rng.below(60)
+  is_frightened = List.filled_by(bodies.size, k => k % fright_one_in == 0)
+  company = company_of(bodies, is_frightened, Sight(stone))
+  open = Sight([])
+  for k, eye in bodies {
+    heeded = bodies.filter(
+      other => pens.holds(pen, other.at) == pens.holds(pen, eye.at)
+        and walls.is_clear(stone, eye.at, other.at)
+    )
+
+    var expected = Company {}
+    if is_frightened[k] and heeded.find(eye) is some(number) {
+      expected = all_frightened(heeded.map(other => out_on_hill(other, pen)), open)[number]
+    }
+
+    expect (company[k].to_middle - expected.to_middle).length() < 1e-9
+    expect (company[k].flow - expected.flow).length() < 1e-9
+  }
+}
