@@ -11,7 +11,7 @@ The count also opens by itself, at sunset or when the moor is clear. It then ign
 
 "Start a new day" always asks first, since the day's count and tracks will be lost. Keeping the day has the focus, Escape keeps it too, and both lead back to the count. The day stands still throughout, and a double click or double tap can't both ask and agree. A reload loses the day.
 
-A shepherd calls in the farm's own sheep when they come near the gate, and keeps its ewes from leaving. Strangers walk out again once they're calm. For a late start or a smaller flock, add `?hour=17` or `?ewes=40` (for each farm, up to 400) to the address.
+A shepherd calls in the farm's own sheep when they come near the gate, and keeps its ewes from leaving. In a pen, a frightened sheep crowds with those in the same pen whom she can see, of any farm. Those inside and those outside don't draw each other through the gate. Strangers walk out again once they're calm. For a late start or a smaller flock, add `?hour=17` or `?ewes=40` (for each farm, up to 400) to the address.
 
 It's written in Stet, and needs a browser that has WebGPU.
 
@@ -21,8 +21,7 @@ It's written in Stet, and needs a browser that has WebGPU.
 
 ## Open questions for the owner
 
-1. **Should frightened sheep crowd together inside a pen?** The spec makes no exception, but they only do so on the hill. In a pen they scatter round the wall, and strangers walk out once they're calm. Crowding there would cost time on every tick, and change how a pen fills.
-2. **Should every sheep leave a track that can be seen?** One in twelve cuts a rut, so that the lines don't run together into mud. The others leave only faint prints, which show on grass in a close view, hardly in heather, and not at all from far off.
+1. **Should every sheep leave a track that can be seen?** One in twelve cuts a rut, so that the lines don't run together into mud. The others leave only faint prints, which show on grass in a close view, hardly in heather, and not at all from far off.
 
 ## The rules
 
@@ -42,13 +41,13 @@ A sheep who can't see the dog may still be jostled by neighbors who can, and whi
 
 Where the proofs stop:
 - **Sight** is proved both ways: a wall is found to be in the way just when it has a point in common with the line of sight.
-- **Neighbors.** It's proved that two sheep don't push each other through a wall, and that of those in one square of the moor, a sheep heeds just the ones that she can see. Adding those up into all that she feels is only tested, against the same flock with the hidden ones taken away.
+- **Neighbors.** It's proved that two sheep don't push each other through a wall, and that of those in one square of the moor, a sheep heeds just the ones that she can see. In a pen she skips that look, but only after a check which is proved to pass only if no wall is between any two of them. Adding those up into all that she feels is only tested, against the same flock with the hidden ones, and those on the other side of a gate, taken away.
 - **Motion.** Sheep who never moved would keep every claim, so all steering is only tested, and so is the dog's. So is which square of ground a place is in.
 - **Fear.** A dog who reached nobody would keep every claim too. How far he reaches, and how soon a fright wears off, are only tested.
 - **Panics.** The claims are about calls that return. An index or a sum that isn't proved safe is checked at run time.
 - **The page.** That it steps the day, obeys the player and keeps the dog in view is only tested. Nothing about the picture is proved.
 
-It's also only tested that frightened sheep bunch on the hill, that calm ones sort themselves and find their way home, and that a scripted dog can pen all 2,500 by sunset on each of the first two days. Page tests look in the picture for the ground, walls, shadows, ewes, lambs, dog, bark, tracks, flags, shepherds, trees and geese, and read the page's text. Nothing checks the single hoofprints that a close view shows. It has only been drawn on a software GPU, so its frame rate on a real one hasn't been measured.
+It's also only tested that frightened sheep bunch on the hill and in a pen, that calm ones sort themselves, leave a stranger's pen and find their way home, and that a scripted dog can pen all 2,500 by sunset on each of the first two days. Page tests look in the picture for the ground, walls, shadows, ewes, lambs, dog, bark, tracks, flags, shepherds, trees and geese, and read the page's text. Nothing checks the single hoofprints that a close view shows. It has only been drawn on a software GPU, so its frame rate on a real one hasn't been measured.
 
 ## The code
 

@@ -32,7 +32,7 @@ spec fn bunch_of(bodies: [Body]) -> Bunch {
   bunch_of(bodies[..bodies.size - 1]).and_one(last)
 }
 
-pub type Group { members: List<Body>, bounds: Bounds, whole: Bunch }
+pub type Group { members: List<Body>, bounds: Bounds, pub readonly whole: Bunch }
   claim every member in @members { @bounds.holds(member.at) }
   claim identical(@whole, bunch_of(@members))
 

@@ -4,6 +4,7 @@ import vectors { vec2 }
 import ./body { Body }
 import ./bunch { Bunch, Group }
 import ./cells { Cells }
+import ./farms { Farm }
 import ./pens
 import ./point { Point, Vector }
 import ./sight { Sight }
@@ -75,32 +76,56 @@ fn press_apart(bodies: [Body], sight: Sight, edit company: [Company], one: Size,
   company[other].elbow -= elbow
 }
 
-// Penned sheep are left out, or they'd draw those outside in at the gate.
+// Those on the hill are one flock, and those in each pen are another, or they'd draw each other
+// through the gate.
 fn feel_flock(bodies: [Body], is_frightened: [Bool], sight: Sight, edit company: [Company]) {
-  on_hill = bodies.map(body => pens.pen_at(body.at) is none)
-  var groups = List<Group?>.filled(coarse.count(), none)
+  var on_hill = List<Size>(), in_pens = Farm.all.map(_ => List<Size>())
   for k, body in bodies {
-    if not on_hill[k] { continue }
+    if pens.pen_at(body.at) is some(farm) { in_pens[Int(farm)].push(k) } else { on_hill.push(k) }
+  }
+
+  draw_together(on_hill, false, bodies, is_frightened, sight, edit company)
+  for in_pen in in_pens {
+    if not in_pen.any(k => is_frightened[k]) { continue }
+
+    // In a crush against the wall, it would be slow for each to look at each of her neighbors.
+    all_see_all = walls.are_all_in_sight(sight.walls, in_pen.map(k => bodies[k].at))
+    draw_together(in_pen, all_see_all, bodies, is_frightened, sight, edit company)
+  }
+}
+
+// `flock` has the numbers of the sheep who heed each other.
+fn draw_together(
+  flock: [Size],
+  all_see_all: Bool,
+  bodies: [Body],
+  is_frightened: [Bool],
+  sight: Sight,
+  edit company: [Company],
+) {
+  var groups = List<Group?>.filled(coarse.count(), none)
+  for k in flock {
+    body = bodies[k]
     cell = coarse.index_of(body.at)
     if edit groups[cell] is some(group) { group.add(body) } else { groups[cell] = Group(body) }
   }
 
-  for k, body in bodies {
-    if not on_hill[k] or not is_frightened[k] { continue }
-    nearby = bunch_around(groups, sight, body.at)
+  for k in flock {
+    if not is_frightened[k] { continue }
+    nearby = bunch_around(groups, sight, all_see_all, bodies[k].at)
 
     // She counts herself, unless she's been put right on top of a wall.
     if nearby.weight == 0.0 { continue }
-    company[k].to_middle = nearby.places / nearby.weight - body.at.meters()
+    company[k].to_middle = nearby.places / nearby.weight - bodies[k].at.meters()
     company[k].flow = nearby.velocities / nearby.weight
   }
 }
 
-fn bunch_around(groups: [Group?], sight: Sight, place: Point) -> Bunch {
+fn bunch_around(groups: [Group?], sight: Sight, all_see_all: Bool, place: Point) -> Bunch {
   var nearby = Bunch {}
   coarse.each_around(place, cell => {
     group = groups[cell] else return
-    seen = group.seen_from(place, sight)
+    seen = if all_see_all { group.whole } else { group.seen_from(place, sight) }
     if seen.weight == 0.0 { return }
     distance = (seen.places / seen.weight - place.meters()).length()
     nearby.add(seen, max(1.0 - (distance / flock_reach).powi(2), 0.0))

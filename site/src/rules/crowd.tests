@@ -83,10 +83,12 @@ fn out_on_hill(body: Body, pen: Farm) -> Body {
   Body { ..body, at: Point.near(body.at.meters() + shift) }
 }
 
-// They stand inside and outside the pen, round its gate or any other part of its wall.
+// They stand inside and outside the pen, round its gate or any other part of its wall. No pen has a
+// hurdle in it today, but one would hide them from each other too.
 test "in or out of a pen, a sheep is drawn as on the hill, by just those on her side whom she sees" (
   pen: Farm,
   is_at_gate: Bool,
+  has_hurdle: Bool,
   seed: Int,
 ) {
   var rng = random.new(seed)
@@ -96,7 +98,8 @@ test "in or out of a pen, a sheep is drawn as on the hill, by just those on her 
     Body { ..Body(place, 1.0), velocity: point.direction(F64(k)) }
   })
 
-  stone = [pens.wall_of(pen)]
+  var stone: List<Wall> = [pens.wall_of(pen)]
+  if has_hurdle { stone.push(Wall.through([pen.pen, Point.near(middle)])) }
   fright_one_in = 1 + rng.below(60)
   is_frightened = List.filled_by(bodies.size, k => k % fright_one_in == 0)
   company = company_of(bodies, is_frightened, Sight(stone))

@@ -55,10 +55,21 @@ fn Line.has_to_one_side(self, other: Line) -> Bool {
   (first > 0 and second > 0) or (first < 0 and second < 0)
 }
 
+// If this is true, the line doesn't come between any two of the places.
+pub fn Line.passes_by(self, places: [Point]) -> Bool {
+  claim if result {
+    every from in places {
+      every to in places { not @meets(Line { from, to }) }
+    }
+  }
+
+  places.all(place => @side_of(place) > 0) or places.all(place => @side_of(place) < 0)
+}
+
 // Whether the span between `a` and `b` misses the one between `c` and `d`. A page does this much
-// faster than it makes two Bounds.
+// faster than it makes two Bounds, or calls min and max.
 fn are_apart(a: Int, b: Int, c: Int, d: Int) -> Bool {
-  max(a, b) < min(c, d) or max(c, d) < min(a, b)
+  if a < c { a < d and b < c and b < d } else { c < a and c < b and d < a and d < b }
 }
 
 // Lines that only touch count as meeting, so nothing slips through the joint between two of them.

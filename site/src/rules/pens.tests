@@ -50,6 +50,10 @@ test "all who are inside the wall of a full pen count as in it, while the dog ba
 
     walled_in = flock.sheep.filter(one => is_walled_in(farm, moor, one.body.at))
     expect tally.count_all(walled_in).all(count => count.on_hill == 0)
+
+    // The flock's pull is only quick to work out while this holds.
+    inside = flock.sheep.map(one => one.body.at).filter(place => holds(farm, place))
+    expect walls.are_all_in_sight(moor.walls, inside)
     pressed += walled_in.count(one => not one.body.at.is_within(20, farm.pen))
   }
 

@@ -37,6 +37,27 @@ pub fn is_clear(walls: [Wall], from: Point, to: Point) -> Bool {
   )
 }
 
+// If this is true, each of the places can be seen from all the others, as in a round pen.
+pub fn are_all_in_sight(walls: [Wall], places: [Point]) -> Bool {
+  claim if result {
+    every from in places {
+      every to in places { not stand_between(walls, from, to) }
+    }
+  }
+
+  var bounds = Bounds.of(places.first() else return true)
+  for k, place in places {
+    invariant every earlier in places[..k] { bounds.holds(earlier) }
+
+    bounds = bounds.joined(Bounds.of(place))
+  }
+
+  walls.all(
+    wall => not wall.bounds.overlaps(bounds)
+      or wall.stretches.all(stretch => stretch.passes_by(places))
+  )
+}
+
 // Points away from the walls that are within `reach` meters. Each stretch adds up to 1.0 to it, the
 // more the nearer it is.
 pub fn push_at(walls: [Wall], place: Point, reach: F64) -> Vector {
