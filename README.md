@@ -7,6 +7,8 @@ Five farms share one moor, and their 2,500 sheep are mingled all over it. You ha
 - **Scroll,** pinch or press Z and X to zoom. A close view follows the dog. Two fingers only move the view, and never send him.
 - **Pause,** or press P, for the full count or a new day. After sunset you can work on by moonlight.
 
+One sheep in twelve cuts a rut, so that the lines don't run together into mud. The others leave faint prints, which show on grass in a close view, though hardly in heather and not from far off.
+
 The count also opens by itself, at sunset or when the moor is clear. It then ignores each click or tap that began before it had been open for one second, and a click outside never closes it. Its buttons do, and so does Escape. The keyboard never has to wait, and nor does a count that you open with Pause.
 
 "Start a new day" always asks first, since the day's count and tracks will be lost. Keeping the day has the focus, Escape keeps it too, and both lead back to the count. The day stands still throughout, and a double click or double tap can't both ask and agree. A reload loses the day.
@@ -19,10 +21,6 @@ It's written in Stet, and needs a browser that has WebGPU.
     stet prove
     stet test    # takes some minutes, since it draws the page without a real GPU
 
-## Open questions for the owner
-
-1. **Should every sheep leave a track that can be seen?** One in twelve cuts a rut, so that the lines don't run together into mud. The others leave only faint prints, which show on grass in a close view, hardly in heather, and not at all from far off.
-
 ## The rules
 
 What's proved of a tick is claimed by `Day.step`, which is what the page calls, with the day's own walls and the dog where he now stands. Those claims are spelled out in rules/promises.stet. A bark is proved to change only the dog.
@@ -33,7 +31,7 @@ What's proved of a tick is claimed by `Day.step`, which is what the page calls, 
 | A sheep reacts only to a dog it can see past the walls. | If he's behind a wall or out of reach, she does in that tick exactly what she'd do on a moor with no dog, so she neither flees nor grows more afraid. Otherwise she's frightened, and chooses to flee from where he stands, unless she's a lamb that can see its mother. | That this choice takes her away from him. That she feels nothing of sheep who are behind a wall (see below). |
 | A lamb that can see its mother follows her before anyone else. | It chooses to follow her just when no wall is between them, at any distance, and then the dog makes no difference to its step. Its mother is a ewe of its own farm. | That this choice takes it to her, and keeps it with her as she runs in a driven crowd. |
 | Walls and pens hold. | No sheep's step crosses a wall, and no ewe leaves her own pen. | That the boundary has no gap, and that a pen's only gap is its gate. |
-| Tracks stay. | A sheep who steps onto new ground marks it, though the mark may be too faint to see. No tick makes any ground less worn, or marks ground that has no sheep on it. | That some cut ruts deep enough to see, and that the ruts are drawn where they are. |
+| Tracks stay. | A sheep who steps onto new ground marks it, though the mark may be too faint to see. No tick makes any ground less worn, or marks ground that has no sheep on it. | That some cut ruts deep enough to see, and that the ruts are drawn where they are. That the others' prints show on grass in a close view, and the ground beside them is unchanged. |
 | No click or tap that's meant for the dog loses the day. | No part of the page starts a new day unless it has just asked, and the answer was yes. | That a stray click can't give that answer: the count's first second, double clicks and taps, and that the answer isn't drawn where the button that asks was. |
 | A finger or a pen that rests or drags never makes him bark. | | All of it. |
 
@@ -47,7 +45,7 @@ Where the proofs stop:
 - **Panics.** The claims are about calls that return. An index or a sum that isn't proved safe is checked at run time.
 - **The page.** That it steps the day, obeys the player and keeps the dog in view is only tested. Nothing about the picture is proved.
 
-It's also only tested that frightened sheep bunch on the hill and in a pen, that calm ones sort themselves, leave a stranger's pen and find their way home, and that a scripted dog can pen all 2,500 by sunset on each of the first two days. Page tests look in the picture for the ground, walls, shadows, ewes, lambs, dog, bark, tracks, flags, shepherds, trees and geese, and read the page's text. Nothing checks the single hoofprints that a close view shows. It has only been drawn on a software GPU, so its frame rate on a real one hasn't been measured.
+It's also only tested that frightened sheep bunch on the hill and in a pen, that calm ones sort themselves, leave a stranger's pen and find their way home, and that a scripted dog can pen all 2,500 by sunset on each of the first two days. Page tests look in the picture for the ground, walls, shadows, ewes, lambs, dog, bark, tracks, flags, shepherds, trees and geese, and read the page's text. It has only been drawn on a software GPU, so its frame rate on a real one hasn't been measured.
 
 ## The code
 

@@ -1,7 +1,9 @@
-import test_tabs { TestColor, wait }
-import ../looking { color_of, look, open_moor, send_dog, twin_day }
+import test_tabs { TestColor, css, wait }
+import ../looking { brightness, color_of, look, open_moor, pixel_of, send_dog, twin_day }
 import ../rules/dawn { EweCount, ewes_per_farm }
-import ../rules/day { Day }
+import ../rules/day { Day, dog_start }
+import ../rules/land
+import ../rules/pace { ticks_per_second }
 import ../rules/point { Point, at }
 
 // The dog is sent here for three seconds, at noon, when a sheep's shadow is short.
@@ -63,4 +65,65 @@ test "tracks are drawn where the sheep ran, and not on the ground beside them" w
   // One rut crosses a boulder, which hardly takes a mark.
   expect changes[..ruts.size].count(change => change > 20) * 10 >= ruts.size * 9
   expect changes[ruts.size..] == List.filled(verges.size, 0)
+}
+
+// The dog lies where he starts, on grass, and the view is zoomed in on him as far as it goes.
+const close_pixels_per_meter = 20.0
+const close_seconds = 20
+
+fn day_after_wait(ewes_each: EweCount) -> Day {
+  var twin = twin_day(ewes_each, from_hour: 12)
+  for _ in 0..close_seconds * ticks_per_second { twin.step(dog_start) }
+  twin
+}
+
+fn close_brightness_after_wait(ewes_each: EweCount, places: [Point]) -> List<Int> {
+  tab = open_moor("/?hour=12&ewes={ewes_each}")
+  dog_pixel = pixel_of(tab, dog_start)
+  for _ in 0..3 { tab.press("z") }
+  expect tab.is_disabled("Zoom in")
+  wait(1s * close_seconds - 200ms)
+  look(tab)
+  found = places.map(place => {
+    pixel = dog_pixel + dog_start.to(place) * close_pixels_per_meter
+    brightness(tab.color_at(css("canvas"), pixel.x, pixel.y))
+  })
+
+  tab.close()
+  found
+}
+
+fn is_by_rut(twin: Day, place: Point) -> Bool {
+  var ruts = 0
+  tracks.grid.each_around(place, cell => {
+    if tracks.wear_of(twin.tracks.marks[cell]) > 1 { ruts += 1 }
+  })
+
+  ruts > 0
+}
+
+test "a close view shows the prints of a sheep who cuts no rut, and nothing beside them"
+    with test_tabs {
+  set_time_limit(20m)
+  (busy, quiet) = (day_after_wait(150), day_after_wait(1))
+  grass = List
+    .filled_by(tracks.grid.count(), cell => tracks.grid.middle_of(cell))
+    .filter(place => dog_start.to(place).x.abs() < 22.0 and dog_start.to(place).y.abs() < 13.0)
+    .filter(
+      place => land.heather(place.meters().to_f32()) < 0.05
+        and land.from_beck(place.meters().to_f32()) > 2.0
+    )
+    .filter(place => is_untouched(quiet, place) and not has_sheep_near(busy, place))
+  steps = grass.filter(place => wear_in(busy, place) == 1 and not is_by_rut(busy, place))
+  verges =
+    grass.filter(place => steps.any(step => step.is_within(2, place)) and is_untouched(busy, place))
+  expect steps.size >= 20 and verges.size >= 20
+
+  trodden = close_brightness_after_wait(150, steps + verges)
+  fresh = close_brightness_after_wait(1, steps + verges)
+  darkening = List.filled_by(fresh.size, k => fresh[k] - trodden[k])
+
+  // Most prints are faint, and the middle of a cell may miss its print.
+  expect darkening[..steps.size].count(change => change >= 5) * 10 >= steps.size
+  expect darkening[steps.size..] == List.filled(verges.size, 0)
 }
