@@ -1,4 +1,4 @@
-import test_tabs { BoundingBox, BrowserTab, css }
+import test_tabs { BoundingBox, BrowserTab, css, wait }
 import ./looking { open_undrawn_moor, pixel_of }
 import ./rules/pens
 
@@ -18,5 +18,54 @@ test "a pen's name doesn't hide its floor" {
   tab = open_undrawn_moor("/?ewes=1")
   for farm in Farm.all {
     expect distance(name_box(tab, farm.title), pixel_of(tab, farm.pen)) > pens.wall_radius * 2.5
+  }
+}
+
+fn middle_of(box: BoundingBox) -> Vector { vec2(box.x + box.width / 2.0, box.y + box.height / 2.0) }
+
+// The hills' names are fixed to the ground, so they tell where the view is and how close.
+fn expect_names_by_their_pens(tab: BrowserTab) {
+  (first, second) = (Farm.red, Farm.green)
+  origin = middle_of(name_box(tab, first.hill))
+  scale = (middle_of(name_box(tab, second.hill)).x - origin.x) / first.summit.to(second.summit).x
+  top_left = origin - (first.summit.meters() + vec2(0.0, -7.0)) * scale
+  for farm in Farm.all {
+    box = name_box(tab, farm.title)
+    meters_to = Farm.all.map(other => distance(box, top_left + other.pen.meters() * scale) / scale)
+    for other in Farm.all {
+      expect meters_to[Int(other)] > pens.wall_radius
+      gateway = top_left + pens.outside_gate(other, 0.0).meters() * scale
+      expect distance(box, gateway) / scale > pens.wall_radius * pens.gate_spread
+    }
+
+    // It's close by its own pen's wall, and nearer to that than to any other.
+    expect meters_to[Int(farm)] < pens.wall_radius + 5.0
+    expect meters_to.min() == meters_to[Int(farm)]
+  }
+}
+
+test "at any width and zoom, a pen's name is beside it, and off every floor and gateway" {
+  set_time_limit(20m)
+  tab = open_undrawn_moor("/?ewes=1")
+  for (width, height) in [(320, 568), (390, 800), (844, 390), (1000, 624), (1280, 800)] {
+    tab.resize(width, height)
+    wait(200ms)
+    for _ in 0..5 { tab.press("x") }
+    expect tab.is_disabled("Zoom out")
+    expect_names_by_their_pens(tab)
+
+    // The whole view shows all of each name.
+    stage = tab.bounding_box(css("canvas"))
+    for farm in Farm.all {
+      box = name_box(tab, farm.title)
+      expect box.x >= 0.0
+        and box.x + box.width <= stage.width
+        and box.y + box.height <= stage.height
+    }
+
+    while tab.is_enabled("Zoom in") {
+      tab.press("z")
+      expect_names_by_their_pens(tab)
+    }
   }
 }
