@@ -9,7 +9,7 @@ canvas { position: absolute; width: 100%; height: 100%; touch-action: none; curs
 .place-name {
   position: absolute;
   translate: -50% -50%;
-  font: italic 0.9rem Georgia, serif;
+  font: italic 1em Georgia, serif;
   letter-spacing: 0.04em;
   white-space: nowrap;
   color: #fff8e8;
@@ -19,6 +19,8 @@ canvas { position: absolute; width: 100%; height: 100%; touch-action: none; curs
   pointer-events: none;
   user-select: none;
 }
+
+.pen-name { translate: -50% 0; }
 
 .advice {
   position: absolute;

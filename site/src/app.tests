@@ -168,7 +168,8 @@ test "each farm's hill and pen have its name, its flag and its shepherd" {
     shoulder = stands.meters() + stands.to(dog_start).normalize_or_zero().perpendicular() * 1.1
     expect dye_of(color_of(tab, Point.near(shoulder))) == farm
 
-    for (name, place) in [(farm.hill, farm.summit), (farm.title, farm.pen)] {
+    south_of_pen = Point { ..farm.pen, y: farm.pen.y + 22_000 }
+    for (name, place) in [(farm.hill, farm.summit), (farm.title, south_of_pen)] {
       (box, pixel) = (tab.bounding_box(css(".place-name", text: name)), pixel_of(tab, place))
       expect box.x < pixel.x < box.x + box.width and (box.y - pixel.y).abs() < 30.0
     }

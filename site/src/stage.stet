@@ -5,7 +5,11 @@ import extra/zoomable/buttons { Buttons }
 import ./controls
 import ./game
 import ./rules/farms { Farm }
-import ./rules/point { Vector }
+import ./rules/pens
+import ./scoreboard { Dye }
+
+// In a small picture the names shrink to this many meters, or they'd reach other pens.
+const largest_letters = 10.0
 
 pub view Stage() {
   <div class="stage">
@@ -20,12 +24,7 @@ pub view Stage() {
       on.pointerleave={controls.leave()}
       on.wheel.prevent={controls.turn_wheel(event)}
     ></canvas>
-    if game.gpu_state is :ready(_) {
-      for farm in Farm.all {
-        <PlaceName name={farm.hill} place={farm.summit.meters() + vec2(0.0, -7.0)}/>
-        <PlaceName name={farm.title} place={farm.pen.meters()}/>
-      }
-    }
+    if game.gpu_state is :ready(_) { <PlaceNames/> }
     <Buttons
       can_zoom_in={controls.lens.can_zoom_in()}
       can_zoom_out={controls.lens.can_zoom_out()}
@@ -34,8 +33,19 @@ pub view Stage() {
   </div>
 }
 
-view PlaceName(name: Str, place: Vector) {
-  live pixel = controls.lens.pixel_of(place)
+// A pen's name hangs from its ring on the south side, where none has its gate.
+view PlaceNames() {
+  live pixels_per_meter =
+    controls.lens.pixel_of(vec2(1.0, 0.0)).x - controls.lens.pixel_of(vec2(0.0, 0.0)).x
 
-  <span class="place-name" style.left="{@pixel.x}px" style.top="{@pixel.y}px">{name}</span>
+  <div style.font-size="min(0.9rem, {largest_letters * @pixels_per_meter}px)">
+    for farm in Farm.all {
+      hill = controls.lens.pixel_of(farm.summit.meters() + vec2(0.0, -7.0))
+      pen = controls.lens.pixel_of(farm.pen.meters() + vec2(0.0, pens.wall_radius + 2.5))
+      <span class="place-name" style.left="{hill.x}px" style.top="{hill.y}px">{farm.hill}</span>
+      <span class="place-name pen-name" style.left="{pen.x}px" style.top="{pen.y}px">
+        <Dye farm={farm}/>{farm.title}
+      </span>
+    }
+  </div>
 }

@@ -1,6 +1,6 @@
 import test_tabs { BoundingBox, BrowserTab, css, wait }
 import ./looking { open_undrawn_moor, pixel_of }
-import ./rules/pens
+import ./rules/point { Vector }
 
 with test_tabs
 
