@@ -1,4 +1,5 @@
-import test_tabs { css, open_tab, role }
+import test_tabs { BoundingBox, css, open_tab, role }
+import vectors { vec2 }
 import ./looking { color_of, dye_of, open_moor, play_both, twin_day }
 import ./rules/pens
 import ./rules/point { at }
@@ -54,4 +55,20 @@ test "each farm's name and count stay on one line in a small window" {
   tab = open_tab("/")
   tab.resize(each(970, 1280), 700)
   expect tab.bounding_boxes(css("li")).all(box => box.height < 45.0)
+}
+
+fn gap(one: BoundingBox, other: BoundingBox) -> F64 {
+  vec2(
+    max(max(one.x - other.x - other.width, other.x - one.x - one.width), 0.0),
+    max(max(one.y - other.y - other.height, other.y - one.y - one.height), 0.0),
+  ).length()
+}
+
+test "a penned figure is nearer to its own farm's dot than to the next one" {
+  tab = open_tab("/")
+  tab.resize(1000, 624)
+  (figures, dots) = (tab.bounding_boxes(css("li strong")), tab.bounding_boxes(css("li .dye")))
+  for k in 0..4 {
+    expect gap(figures[k], dots[k]) < gap(figures[k], dots[k + 1])
+  }
 }
