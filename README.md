@@ -7,7 +7,7 @@ Five farms share one moor, and their 2,500 sheep are mingled all over it. You ha
 - **Scroll,** pinch or press Z and X to zoom. A close view follows the dog. Two fingers only move the view, and never send him.
 - **Pause,** or press P, for the full count or a new day. After sunset you can work on by moonlight.
 
-Each pen's name hangs just south of it, with its farm's color, and off its floor and gateway at any zoom.
+Each pen's name hangs just south of it, with its farm's color, and off its floor and gateway at any zoom. At any width, the bar under the moor has each farm's penned figure under its name and color, and labelled.
 
 One sheep in twelve cuts a rut, so that the lines don't run together into mud. The others leave faint prints, which show on grass in a close view, though hardly in heather and not from far off.
 

@@ -54,16 +54,16 @@ canvas { position: absolute; width: 100%; height: 100%; touch-action: none; curs
 .scoreboard li {
   display: flex;
   flex: 1;
-  flex-wrap: wrap;
-  justify-content: space-between;
+  flex-direction: column;
   min-width: 0;
   margin: 0;
   padding: 0 0.7rem;
-  line-height: 1.3;
+  line-height: 1.1;
   border-left: 1px solid #ffffff1c;
 }
 
-.scoreboard .rest { width: 100%; }
+.scoreboard li small { font-size: 0.9em; line-height: inherit; }
+.scoreboard li .rest { font-size: 0.85em; }
 .scoreboard em { font-style: normal; color: #f0c987; }
 .dye { display: inline-block; width: 0.8em; height: 0.8em; margin-right: 0.4em; border-radius: 50%; }
 
@@ -81,14 +81,13 @@ canvas { position: absolute; width: 100%; height: 100%; touch-action: none; curs
 @media (max-width: 1270px) {
   .scoreboard { gap: 0.5rem; font-size: 0.8rem; }
   .scoreboard li { padding: 0 0.4rem; }
-  .scoreboard .rest { font-size: 0.68rem; }
-  .scoreboard strong + small { position: absolute; clip-path: inset(50%); }
 }
 
-/* A narrow screen shows only each farm's color and how many are penned. */
+/* A narrow screen shows only each farm's name and how many are penned, with its color down the side. */
 @media (max-width: 960px) {
-  .scoreboard { flex-wrap: wrap; justify-content: space-between; gap: 0; height: 92px; }
+  .scoreboard { flex-wrap: wrap; justify-content: space-between; gap: 0; height: 92px; padding: 0 0.5rem; }
   .scoreboard ul { flex-basis: 100%; order: 1; }
-  .scoreboard li { flex-wrap: nowrap; justify-content: start; padding: 0; border: none; font-size: 1rem; }
-  .scoreboard small, .farm span { position: absolute; clip-path: inset(50%); }
+  .scoreboard li { position: relative; padding: 0 0 0 0.6em; border: none; font-size: min(0.8rem, 2.8vw); line-height: 1.3; }
+  .scoreboard .dye { position: absolute; left: 0; width: 0.35em; height: 100%; border-radius: 0.2em; }
+  .scoreboard .rest { position: absolute; clip-path: inset(50%); width: 1px; overflow: hidden; }
 }

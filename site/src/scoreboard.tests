@@ -51,7 +51,7 @@ test "the page fits a phone" {
   }
 }
 
-test "each farm's name and count stay on one line in a small window" {
+test "no line of a farm's score wraps in a small window" {
   tab = open_tab("/")
   tab.resize(each(970, 1280), 700)
   expect tab.bounding_boxes(css("li")).all(box => box.height < 45.0)
