@@ -8,23 +8,25 @@ import ./rules/pace { ticks_per_second }
 import ./rules/point { Point, Vector }
 
 // A GPU that's drawn in software is slow, so the page has few frames, and draws only for `look`.
-pub fn open_moor(address: Str = "/") -> BrowserTab {
+fn slow_tab() -> BrowserTab {
   tab = open_blank_tab()
   tab.add_gpu()
   tab.resize(1000, 624)
   tab.set_frame_rate(5)
+  tab
+}
+
+pub fn open_moor(address: Str = "/") -> BrowserTab {
+  tab = slow_tab()
   tab.visit(address)
   wait(400ms)
   look(tab)
   tab
 }
 
-// The same, for a test that never looks at the picture, which is much quicker.
+// This is much quicker, but it skips what's drawn at the start, so a test mustn't `look` at it.
 pub fn open_undrawn_moor(address: Str = "/") -> BrowserTab {
-  tab = open_blank_tab()
-  tab.add_gpu()
-  tab.resize(1000, 624)
-  tab.set_frame_rate(5)
+  tab = slow_tab()
   tab.set_gpu_drawing(false)
   tab.visit(address)
   wait(600ms)
