@@ -34,20 +34,20 @@ What's proved of a tick is claimed by `Day.step`, which is what the page calls, 
 | A lamb that can see its mother follows her before anyone else. | It chooses to follow her just when no wall is between them, at any distance, and then the dog makes no difference to its step. Its mother is a ewe of its own farm. | That this choice takes it to her, and keeps it with her as she runs in a driven crowd. |
 | Walls and pens hold. | No sheep's step crosses a wall, and no ewe leaves her own pen. | That the boundary has no gap, and that a pen's only gap is its gate. |
 | Tracks stay. | A sheep who steps onto new ground marks it, though the mark may be too faint to see. No tick makes any ground less worn, or marks ground that has no sheep on it. | That some cut ruts deep enough to see, and that the ruts are drawn where they are. That the others' prints show on grass in a close view, and the ground beside them is unchanged. |
-| No click or tap that's meant for the dog loses the day. | No part of the page starts a new day unless it has just asked, and the answer was yes. | That a stray click can't give that answer: the count's first second, double clicks and taps, and that the answer isn't drawn where the button that asks was. |
+| No click or tap that's meant for the dog loses the day. | No part of the page calls for a new day unless it has just asked, and the answer was yes. | That the day's loop starts over for nothing else. That a stray click can't give that answer: the count ignores its first second, a double click or tap only asks, and in windows from 320 by 290 up, the answer isn't drawn over the button that asks as the count opens. |
 | A finger or a pen that rests or drags never makes him bark. | | All of it. |
 
 A sheep who can't see the dog may still be jostled by neighbors who can, and while she's frightened she runs with them, but only if she can see those neighbors. An earlier fright takes up to five seconds to wear off, and for 35 more she hurries home without grazing. Only walls block her view, and hills, trees and mist don't.
 
 Where the proofs stop:
 - **Sight** is proved both ways: a wall is found to be in the way just when it has a point in common with the line of sight.
-- **Neighbors.** It's proved that two sheep don't push each other through a wall, and that of those in one square of the moor, a sheep heeds just the ones that she can see. In a pen she skips that look, but only after a check which is proved to pass only if no wall is between any two of them. Adding those up into all that she feels is only tested, against the same flock with the hidden ones, and those on the other side of a gate, taken away.
+- **Neighbors.** It's proved that two sheep don't push each other through a wall, and that of those in one square of the moor, a sheep heeds just the ones that she can see. In a pen she heeds them all, after a check on each tick which is proved to fail if a wall is between any two of its sheep. Sorting the sheep by pen and adding those up into all that she feels are only tested, against the same flock with the hidden ones, and those on the other side of a gate, taken away.
 - **Motion.** Sheep who never moved would keep every claim, so all steering is only tested, and so is the dog's. So is which square of ground a place is in.
 - **Fear.** A dog who reached nobody would keep every claim too. How far he reaches, and how soon a fright wears off, are only tested.
 - **Panics.** The claims are about calls that return. An index or a sum that isn't proved safe is checked at run time.
 - **The page.** That it steps the day, obeys the player and keeps the dog in view is only tested. Nothing about the picture is proved.
 
-It's also only tested that frightened sheep bunch on the hill and in a pen, that calm ones sort themselves, leave a stranger's pen and find their way home, and that a scripted dog can pen all 2,500 by sunset on each of the first two days. Page tests look in the picture for the ground, walls, shadows, ewes, lambs, dog, bark, tracks, flags, shepherds, trees and geese, and read the page's text. It has only been drawn on a software GPU, so its frame rate on a real one hasn't been measured.
+It's also only tested that frightened sheep bunch on the hill and in a pen, that calm ones sort themselves, leave a stranger's pen and find their way home, and that a scripted dog can pen all 2,500 by sunset on each of the first two days. Page tests look in the picture for the ground, walls, shadows, ewes, lambs, dog, bark, tracks, flags, shepherds, trees and geese, read the page's text, and measure where the pens' names and the bar's figures stand. It has only been drawn on a software GPU, so its frame rate on a real one hasn't been measured.
 
 ## The code
 

@@ -6,6 +6,7 @@ import ./game
 
 pub type Order = north | south | west | east | bark | closer | farther | pause
 
+// As a constant, this would keep the claim in app.stet from being proved.
 pub fn commands() -> List<Command<Order>> {
   [
     Command { id: :north, label: "Send the dog north", keys: "up" },
