@@ -54,6 +54,13 @@ test "each full pen is announced, and the last one ends the gather" {
     }
 
     expect tab.has_text(css(".toasts"), "All of {farm.title}'s sheep are in.")
+
+    // The dog can still be sent to the ground under the news.
+    if twin.phase() == :gathering {
+      for pixel in tab.bounding_boxes(css(".toast")).map(middle_of) {
+        tab.point_at(css("canvas"), pixel.x, pixel.y)
+      }
+    }
   }
 
   expect tab.is_visible("The moor is clear")
