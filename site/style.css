@@ -71,7 +71,11 @@ canvas { position: absolute; width: 100%; height: 100%; touch-action: none; curs
 .reckoning h2 { font: italic 1.6rem Georgia, serif; color: #f0c987; }
 .reckoning :is(th, td) { padding-inline: 0.3rem; white-space: normal; }
 .row-title { white-space: nowrap; }
+
+/* The dog can be sent to the ground under a toast. */
 .toasts { --toasts-inset: auto 1rem 9rem auto; }
+.toasts, .toast { pointer-events: none; }
+.toast button { pointer-events: auto; }
 
 /* In a short window, the middle would put the answers over the button that asks. */
 @media (max-height: 400px) {
