@@ -1,11 +1,21 @@
 # The Autumn Gather
 
-Five farms share one moor, and their 2,500 sheep are mingled all over it. You have a dog, and twelve minutes from sunrise to sunset, to get each farm's 500 into the stone pen that flies its color. Frightened sheep crowd together, and calm ones make for the hill where they were raised. So press a mixed flock and then ease off, and it unravels into streams of one color. Their tracks stay in the heather all day.
+Five farms share one moor, and their 2,500 sheep are mingled all over it. You have two dogs, and twelve minutes from sunrise to sunset, to get each farm's 500 into the stone pen that flies its color. Frightened sheep crowd together, and calm ones make for the hill where they were raised. So press a mixed flock and then ease off, and it unravels into streams of one color. Their tracks stay in the heather all day.
 
 - **Point,** or use the arrow keys, to send the dog. The pale ground round him is where a sheep would see him and mind him. Keep him still and he lies down, which eases the pressure.
 - **Click,** tap or press B to bark. A tap is a finger or a pen that stays in place and is lifted within 300 ms. One that rests or drags sends him quietly.
-- **Scroll,** pinch or press Z and X to zoom. A close view follows the dog. Two fingers only move the view, and never send him.
+- **Swap** dogs with S, a right click on the moor, or the button in the bar, which names the dog that it gives you.
+- **Scroll,** pinch or press Z and X to zoom. A close view follows the dog that you're working. Two fingers only move the view, and never send him.
 - **Pause,** or press P, for the full count or a new day. After sunset you can work on by moonlight.
+
+Cap is black and white, and Tweed is tan and white and just as able. Each day begins with both lying down, Tweed 6 m east of Cap, and with Cap worked. Only the worked dog is sent or told to bark, and nothing swaps while the count is open.
+
+- **The dog that you leave** stays lying if he was lying. Otherwise he finishes any bark, runs on to where he was last sent, and stays on his feet there, minded from as far off as a walking dog.
+- **The dog that you take up** keeps that post, and is shown to be waiting, until your first order. An arrow, B, or a new press of a finger or a pen is an order at once, and arrows count from his own post.
+- **A mouse or a hovering pen** steers nobody after a swap until it moves to within 40 pixels of him. A click also takes him up, and sends him with no bark.
+- **A finger or a pen that was down at the swap** gives no more orders, and lifting it is no bark. A long press never swaps.
+- **A close view** has the worked dog in sight within a second of a swap, at the same zoom. While the other is out of view, a marker at the edge names him and points to him. Clicks and taps go through it.
+- **A sheep who minds both dogs** is as frightened as the harder pressure alone would make her. She flees from both at once, giving way more to the one who presses harder. If they balance she runs from neither, and still crowds. It makes no difference to her which one you're working.
 
 Each pen's name hangs just south of it, with its farm's color, and off its floor and gateway at any zoom. At any width, the bar under the moor has each farm's penned figure under its name and color, and labelled.
 
