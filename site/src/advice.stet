@@ -1,6 +1,6 @@
 // A few words on how to work the dog, which begin when he first moves.
 import ./controls
-import ./rules/day { dog_start }
+import ./rules/brace { Name }
 
 pub const sayings: List<Text> = [
   "Point, and the dog will run there. Pen each farm's sheep under its own flags by sunset.",
@@ -14,7 +14,7 @@ pub view Advice() {
   var said: Size = 0
 
   task move_on {
-    while controls.goal == dog_start { await sleep(1s) }
+    while controls.goal == Name.cap.start { await sleep(1s) }
     while @said < sayings.size {
       await sleep(12s)
       @said += 1

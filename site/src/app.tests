@@ -3,7 +3,8 @@ import ./looking {
   brightness, color_of, play_both, twin_day, dye_of, look, open_moor, pixel_of, send_dog, shows_dog,
 }
 import ./picture/geese
-import ./rules/day { Day, dog_start }
+import ./rules/brace { Name }
+import ./rules/day { Day }
 import ./rules/farms { Farm }
 import ./rules/land
 import ./rules/pens
@@ -69,11 +70,11 @@ test "the dog runs to the pointer" {
   set_time_limit(20m)
   tab = open_moor("/?ewes=1")
   goal = at(230.0, 30.0)
-  expect shows_dog(tab, dog_start) and not shows_dog(tab, goal)
+  expect shows_dog(tab, Name.cap.start) and not shows_dog(tab, goal)
   send_dog(tab, goal)
   wait(3s)
   look(tab)
-  expect shows_dog(tab, goal) and not shows_dog(tab, dog_start)
+  expect shows_dog(tab, goal) and not shows_dog(tab, Name.cap.start)
 }
 
 test "a bark lights the ground from which the dog is seen, but not behind a wall" {
@@ -165,7 +166,7 @@ test "each farm's hill and pen have its name, its flag and its shepherd" {
     }
 
     stands = pens.around(farm, -0.55, 26.5)
-    shoulder = stands.meters() + stands.to(dog_start).normalize_or_zero().perpendicular() * 1.1
+    shoulder = stands.meters() + stands.to(Name.cap.start).normalize_or_zero().perpendicular() * 1.1
     expect dye_of(color_of(tab, Point.near(shoulder))) == farm
 
     south_of_pen = Point { ..farm.pen, y: farm.pen.y + 22_000 }

@@ -1,4 +1,4 @@
-import ./rules/day { dog_start }
+import ./rules/brace { Name }
 import ./rules/pace { tick_seconds }
 import ./rules/point { Point, at }
 
@@ -42,10 +42,10 @@ test "a view that's moved away from the dog stays there until he runs, and then 
 
 test "zooming in doesn't lose a dog who's far from his goal" {
   var camera = Camera(vec2(240.0, 240.0))
-  camera.follow_dog(running_past(dog_start), 0.0, 0.25)
-  pixel = camera.pixel_of(dog_start.meters())
+  camera.follow_dog(running_past(Name.cap.start), 0.0, 0.25)
+  pixel = camera.pixel_of(Name.cap.start.meters())
   camera.zoom_by(4.0)
-  expect is_near(camera.pixel_of(dog_start.meters()), pixel)
+  expect is_near(camera.pixel_of(Name.cap.start.meters()), pixel)
 }
 
 expect Camera(vec2(0.0, 0.0)).view().size.is_finite()
@@ -63,7 +63,7 @@ test "the dog is always in the picture, however he's sent and it's zoomed" (
   moves: List<Move>,
 ) {
   (frame, seconds) = (vec2(F64(width), F64(height)), 1.0 / F64(rate))
-  var camera = Camera(frame), dog = Dog(dog_start), unspent = 0.0
+  var camera = Camera(frame), dog = Dog(Name.cap.start), unspent = 0.0
   for move in moves {
     camera.zoom_by(if move.is_closer { 4.0 } else { 0.5 })
     for _ in 0..Int(move.tenths) % 30 * rate / 10 {

@@ -2,18 +2,18 @@
 import extra/gestures
 import ./camera { Camera }
 import ./hand { Hand }
-import ./rules/day { dog_start }
+import ./rules/brace { Name }
 import ./rules/dog { Dog }
 import ./rules/point { Point, Vector }
 
 pub var lens = Camera()
-pub var goal = dog_start
+pub var goal = Name.cap.start
 var wants_bark = false
 var hand = Hand()
 
 pub fn reset(frame: Vector) {
   @lens = Camera(frame)
-  @goal = dog_start
+  @goal = Name.cap.start
   @hand.stop_aiming()
 }
 

@@ -17,14 +17,14 @@ test "a pinch leaves the dog where he lies, and a finger that's alone sends him"
   wait(1s)
   tab.finger_up()
   look(tab)
-  expect shows_dog(tab, dog_start)
+  expect shows_dog(tab, Name.cap.start)
 
   place = at(230.0, 30.0)
   pixel = pixel_of(tab, place)
   tab.finger_down(css("canvas"), pixel.x, pixel.y)
   wait(3s)
   look(tab)
-  expect shows_dog(tab, place) and not shows_dog(tab, dog_start)
+  expect shows_dog(tab, place) and not shows_dog(tab, Name.cap.start)
 }
 
 test "a click makes the dog bark, even though the mouse is moving" {

@@ -103,14 +103,14 @@ fn play_while_gpu_lasts(edit today: Day, canvas: HTMLCanvasElement) {
     }
 
     progress = unspent / tick_seconds
-    controls.keep_up(size_of(canvas), today.dog, progress, seconds, now)
+    controls.keep_up(size_of(canvas), today.dogs.cap, progress, seconds, now)
     graphics.resize_to_display(canvas)
     picture.draw(canvas, controls.lens.view(), today, progress)
   }
 }
 
 fn tick(edit today: Day) {
-  if controls.take_bark() { today.bark() }
+  if controls.take_bark() { today.bark(:cap) }
   today.step(controls.goal)
   announce(today)
   report(today)

@@ -1,6 +1,6 @@
 import test_tabs { BrowserTab, css, wait }
 import ./looking { brightness, look, open_moor, pixel_of, shows_dog }
-import ./rules/day { dog_start }
+import ./rules/brace { Name }
 import ./rules/point { at }
 
 test "the keys send the dog, even when they're held, and zoom and pause" with test_tabs {
@@ -25,7 +25,7 @@ test "the keys send the dog, even when they're held, and zoom and pause" with te
 
 // The dog starts in this column of pixels, and keeps to it if he's only sent north or south.
 fn rows_with_dog(tab: BrowserTab) -> List<F64> {
-  column = pixel_of(tab, dog_start).x
+  column = pixel_of(tab, Name.cap.start).x
   List
     .filled_by(56, k => F64(k) * 10.0 + 5.0)
     .filter(row => brightness(tab.color_at(css("canvas"), column, row)) < 42)

@@ -2,7 +2,8 @@
 import test_tabs { BrowserTab, TestColor, css, open_blank_tab, wait }
 import vectors { vec2 }
 import ./rules/dawn { EweCount, ewes_per_farm }
-import ./rules/day { Day, Hour, dog_start, sunrise }
+import ./rules/brace { Name }
+import ./rules/day { Day, Hour, sunrise }
 import ./rules/farms { Farm }
 import ./rules/pace { ticks_per_second }
 import ./rules/point { Point, Vector }
@@ -75,7 +76,7 @@ pub fn shows_dog(tab: BrowserTab, place: Point) -> Bool { brightness(color_of(ta
 // so that this one can say what the page should show.
 pub fn twin_day(ewes_each: EweCount = ewes_per_farm, from_hour: Hour = sunrise) -> Day {
   var twin = Day(1, from_hour: from_hour, ewes_each: ewes_each)
-  for _ in 0..12 { twin.step(dog_start) }
+  for _ in 0..12 { twin.step(Name.cap.start) }
   twin
 }
 

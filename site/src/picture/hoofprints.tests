@@ -1,7 +1,8 @@
 import test_tabs { TestColor, css, wait }
 import ../looking { brightness, color_of, look, open_moor, pixel_of, send_dog, twin_day }
 import ../rules/dawn { EweCount, ewes_per_farm }
-import ../rules/day { Day, dog_start }
+import ../rules/brace { Name }
+import ../rules/day { Day }
 import ../rules/land
 import ../rules/pace { ticks_per_second }
 import ../rules/point { Point, at }
@@ -73,19 +74,19 @@ const close_seconds = 20
 
 fn day_after_wait(ewes_each: EweCount) -> Day {
   var twin = twin_day(ewes_each, from_hour: 12)
-  for _ in 0..close_seconds * ticks_per_second { twin.step(dog_start) }
+  for _ in 0..close_seconds * ticks_per_second { twin.step(Name.cap.start) }
   twin
 }
 
 fn close_brightness_after_wait(ewes_each: EweCount, places: [Point]) -> List<Int> {
   tab = open_moor("/?hour=12&ewes={ewes_each}")
-  dog_pixel = pixel_of(tab, dog_start)
+  dog_pixel = pixel_of(tab, Name.cap.start)
   for _ in 0..3 { tab.press("z") }
   expect tab.is_disabled("Zoom in")
   wait(1s * close_seconds - 200ms)
   look(tab)
   found = places.map(place => {
-    pixel = dog_pixel + dog_start.to(place) * close_pixels_per_meter
+    pixel = dog_pixel + Name.cap.start.to(place) * close_pixels_per_meter
     brightness(tab.color_at(css("canvas"), pixel.x, pixel.y))
   })
 
@@ -108,7 +109,9 @@ test "a close view shows the prints of a sheep who cuts no rut, and nothing besi
   (busy, quiet) = (day_after_wait(150), day_after_wait(1))
   grass = List
     .filled_by(tracks.grid.count(), cell => tracks.grid.middle_of(cell))
-    .filter(place => dog_start.to(place).x.abs() < 22.0 and dog_start.to(place).y.abs() < 13.0)
+    .filter(
+      place => Name.cap.start.to(place).x.abs() < 22.0 and Name.cap.start.to(place).y.abs() < 13.0
+    )
     .filter(
       place => land.heather(place.meters().to_f32()) < 0.05
         and land.from_beck(place.meters().to_f32()) > 2.0

@@ -44,14 +44,14 @@ pub fn Scene.new(day: Day) -> Scene {
 pub fn Scene.draw(edit self, canvas: HTMLCanvasElement, view: Camera2d, day: Day, progress: F64) {
   sky = Sky.at(F32(day.seconds() + progress * tick_seconds))
   seconds = max(sky.time - replace(edit @time, sky.time), 0)
-  @presence.follow(day.dog, progress, seconds)
+  @presence.follow(day.dogs.cap, progress, seconds)
   @refresh_prints(day)
 
   var frame = Frame(canvas)
   light = Light(edit frame, sky, view, @terrain)
   figures = Figures {
     flock: day.flock.sheep.map(sheep => Fleece.of(sheep, progress, sky.time)),
-    dog: Collie.of(day.dog, day.moor.walls, progress, light),
+    dog: Collie.of(day.dogs.cap, day.moor.walls, progress, light),
     people: shepherds.watching(@presence.at),
     skein: geese.skein(sky.time),
   }

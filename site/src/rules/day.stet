@@ -1,11 +1,12 @@
-// One day's gather: the moor, the flock, the dog and the time.
+// One day's gather: the moor, the flock, the dogs and the time.
+import ./brace { Brace, Name, each_dog }
 import ./dawn
 import ./dog { Dog }
 import ./farms { Farm }
 import ./flock { Flock }
 import ./moor { Moor }
 import ./pace { tick_seconds, ticks_per_second }
-import ./point { Point, at }
+import ./point { Point }
 import ./promises
 import ./tally { Count }
 import ./tracks { Tracks }
@@ -21,8 +22,6 @@ const ticks_per_hour = 60 * ticks_per_second
 // If every sheep cut the ground, their lines would soon run together into mud.
 const heavy_one_in = 12
 
-pub const dog_start = at(187.0, 108.0)
-
 // Sunset doesn't stop the work, so a day that's benighted can still end up gathered.
 pub type Phase = gathering | benighted | gathered
 
@@ -30,7 +29,7 @@ pub type Phase = gathering | benighted | gathered
 pub type Day {
   pub readonly moor: Moor,
   pub readonly flock: Flock,
-  pub readonly dog: Dog,
+  pub readonly dogs: Brace<Dog>,
   pub readonly tracks: Tracks,
   pub readonly counts: List<Count>,
   pub readonly ticks: Size,
@@ -60,30 +59,37 @@ pub fn Day.new(
     flock,
     counts,
     ewes_each,
-    dog: Dog(dog_start),
+    dogs: each_dog(name => Dog(name.start)),
     tracks: Tracks(),
     ticks: from_hour * ticks_per_hour,
   }
 }
 
-// Moves everything on by one tick, with the dog heading for `goal`.
+// Moves everything on by one tick, with Cap heading for `goal`.
 pub fn Day.step(edit self, goal: Point) {
   claim @ticks == old @ticks + 1 and identical(@moor, old @moor)
   claim @tracks.keeps_all_of(old @tracks)
   claim promises.each_step_onto_new_ground_leaves_a_print(@tracks, @flock.sheep)
   claim promises.only_trodden_ground_changes(old @tracks, @tracks, @flock.sheep)
 
-  // The sheep go by this day's own walls, and by the dog as he now stands.
+  // The sheep go by this day's own walls, and by the dogs as they now stand.
   spec before = old @flock.sheep
   claim promises.every_sheep_is_kept(before, @flock.sheep)
   claim promises.walls_and_pens_hold(before, @flock.sheep, @moor)
-  claim promises.an_unseen_dog_changes_nothing(before, @flock.sheep, @moor, @dog, @seconds())
-  claim promises.a_seen_dog_frightens(before, @flock.sheep, @moor, @dog)
+  claim promises.an_unseen_dog_changes_nothing(before, @flock.sheep, @moor, @dogs, @seconds())
+  claim promises.a_seen_dog_frightens(before, @flock.sheep, @moor, @dogs)
+  claim promises.two_dogs_frighten_as_the_harder_would(
+    before,
+    @flock.sheep,
+    @moor,
+    @dogs,
+    @seconds(),
+  )
   claim promises.lambs_follow_their_mothers(before, @flock.sheep, @moor, @seconds())
 
   @ticks += 1
-  @dog.step(goal)
-  @flock.step(@moor, @dog, @seconds())
+  @dogs.cap.step(goal)
+  @flock.step(@moor, @dogs, @seconds())
   for k, sheep in @flock.sheep {
     // No sheep wipes out an earlier one's print.
     invariant promises.each_step_onto_new_ground_leaves_a_print(@tracks, @flock.sheep[..k])
@@ -94,12 +100,13 @@ pub fn Day.step(edit self, goal: Point) {
   @counts = tally.count_all(@flock.sheep)
 }
 
-// A bark only changes the dog, so a sheep has to see him to mind it.
-pub fn Day.bark(edit self) {
-  claim identical(self, Day { ..old self, dog: @dog })
-  claim @dog.stance == :barking and @dog.at == old @dog.at
+// A bark only changes the dog who gives it, so a sheep has to see him to mind it.
+pub fn Day.bark(edit self, name: Name) {
+  claim identical(self, Day { ..old self, dogs: @dogs })
+  claim identical(@dogs.of(name.other()), (old @dogs).of(name.other()))
+  claim @dogs.of(name).stance == :barking and @dogs.of(name).at == (old @dogs).of(name).at
 
-  @dog.bark()
+  @dogs.of(name).bark()
 }
 
 pub fn Day.seconds(self) -> F64 { F64(@ticks) * tick_seconds }

@@ -1,3 +1,4 @@
+import ./point { at }
 import ./shepherding
 
 fn gather(edit day: Day, farm: Farm) {
@@ -29,7 +30,7 @@ fn stir(edit day: Day) {
     at(30.0, 40.0), at(370.0, 40.0), at(370.0, 112.0), at(30.0, 112.0), at(30.0, 184.0),
     at(370.0, 184.0),
   ] {
-    while not day.dog.at.is_within(5, corner) { day.step(corner) }
+    while not day.dogs.cap.at.is_within(5, corner) { day.step(corner) }
   }
 
   for _ in 0..10 * ticks_per_second { day.step(at(400.0, 224.0)) }
@@ -47,6 +48,6 @@ test "one dog can pen all 2,500 sheep by sunset" {
 
 test "a minute passes on the moor in each second" {
   var day = Day(1, ewes_each: 1)
-  for _ in 0..3 * ticks_per_second { day.step(dog_start) }
+  for _ in 0..3 * ticks_per_second { day.step(Name.cap.start) }
   expect day.minutes() == 7 * 60 + 3
 }

@@ -5,6 +5,7 @@ import ./mind
 import ./pace { tick_seconds, ticks_per_second }
 import ./pens
 import ./point { Vector, at, direction }
+import ./shepherding { alone, far_dog }
 import ./steering { slope_radius }
 import ./walls
 
@@ -26,7 +27,7 @@ fn mixed_drove() -> Flock {
 
 fn leave_alone(edit flock: Flock, moor: Moor, seconds: u16) {
   for tick in 0..Int(seconds) * ticks_per_second {
-    flock.step(moor, Dog(at(0.0, 0.0)), F64(tick) * tick_seconds)
+    flock.step(moor, alone(far_dog()), F64(tick) * tick_seconds)
   }
 }
 
@@ -35,7 +36,7 @@ fn circle(edit flock: Flock, moor: Moor) {
   var dog = Dog(at(274.0, 80.0))
   for tick in 0..6 * ticks_per_second {
     dog.step(Point.near(vec2(250.0, 80.0) + direction(F64(tick) * 0.11) * 28.0))
-    flock.step(moor, dog, F64(tick) * tick_seconds)
+    flock.step(moor, alone(dog), F64(tick) * tick_seconds)
   }
 }
 
@@ -117,8 +118,8 @@ test "a frightened ewe doesn't run with those who flee on the far side of a wall
   moor = Moor()
   var without_dog = copy with_dog
   for tick in 0..ticks_per_second {
-    with_dog.step(moor, Dog(at(276.0, 117.0)), F64(tick) * tick_seconds)
-    without_dog.step(moor, Dog(at(0.0, 0.0)), F64(tick) * tick_seconds)
+    with_dog.step(moor, alone(Dog(at(276.0, 117.0))), F64(tick) * tick_seconds)
+    without_dog.step(moor, alone(far_dog()), F64(tick) * tick_seconds)
   }
 
   expect with_dog.sheep.count(one => one.is_frightened()) > 15
@@ -151,7 +152,7 @@ test "lambs find their mothers in a driven crowd, and keep up as they run" {
   for tick in 0..10 * ticks_per_second {
     dog.bark()
     dog.step(Point.near(middle_of(flock) - way * 18.0))
-    flock.step(moor, dog, F64(tick) * tick_seconds)
+    flock.step(moor, alone(dog), F64(tick) * tick_seconds)
 
     // At this pace a lamb trails by five meters, and one that's still pushing through by more.
     if tick >= 6 * ticks_per_second {
@@ -187,7 +188,7 @@ test "frightened ewes crowd together in a pen, and once they're calm the strange
   expect (spread(flock) - 8.75).abs() < 0.01
   for tick in 0..6 * ticks_per_second {
     dog.bark()
-    flock.step(moor, dog, F64(tick) * tick_seconds)
+    flock.step(moor, alone(dog), F64(tick) * tick_seconds)
   }
 
   expect spread(flock) < 6.0

@@ -16,9 +16,15 @@ const fall_per_tick = 9
 // A dog that a sheep has seen. The nearer he is, the greater the pressure.
 pub data Threat { at: Point, pressure: Fear }
 
-pub type Intent = follow_mother(Point) | flee(Threat) | huddle | go_home | settle
+pub type Intent =
+  | follow_mother(Point)
+  | flee(Threat)
+  | flee_both(Threat, Threat)
+  | huddle
+  | go_home
+  | settle
 
-// This is the only way that a sheep learns anything about the dog.
+// This is the only way that a sheep learns anything about a dog.
 pub fn look_for_dog(stone: [Wall], eye: Point, dog: Dog) -> Threat? {
   claim (result is not none)
     == (eye.is_within(dog.stance.reach, dog.at) and not stand_between(stone, eye, dog.at))
@@ -35,6 +41,11 @@ pub fn look_for_mother(stone: [Wall], eye: Point, mother: Point?) -> Point? {
   if is_clear(stone, eye, try mother) { mother } else { none }
 }
 
+// Two dogs frighten her no more than the one who presses harder.
+pub fn harder(one: Threat?, other: Threat?) -> Threat? {
+  if (other?.pressure else 0) > (one?.pressure else 0) { other } else { one }
+}
+
 pub fn next_fear(fear: Fear, threat: Threat?) -> Fear {
   claim if threat is none { result < fear or result == 0 }
 
@@ -49,13 +60,16 @@ pub fn next_fear(fear: Fear, threat: Threat?) -> Fear {
 // The first row that fits decides.
 pub table decide(
   mother: Point?,
-  threat: Threat?,
+  one: Threat?,
+  other: Threat?,
   is_frightened: Bool,
   is_at_own_pen: Bool,
 ) -> Intent {
-  some(place) | _          | _    | _    => :follow_mother(place)
-  _           | some(seen) | _    | _    => :flee(seen)
-  _           | _          | true | _    => :huddle
-  _           | _          | _    | true => :settle
-  _           | _          | _    | _    => :go_home
+  some(place) | _          | _          | _    | _    => :follow_mother(place)
+  _           | some(seen) | some(also) | _    | _    => :flee_both(seen, also)
+  _           | some(seen) | _          | _    | _    => :flee(seen)
+  _           | _          | some(seen) | _    | _    => :flee(seen)
+  _           | _          | _          | true | _    => :huddle
+  _           | _          | _          | _    | true => :settle
+  _           | _          | _          | _    | _    => :go_home
 }

@@ -4,6 +4,7 @@ import ./dog { Dog }
 import ./flock { Flock }
 import ./moor { Moor }
 import ./pace { tick_seconds, ticks_per_second }
+import ./shepherding { alone }
 import ./steering { gallop }
 import ./tally
 
@@ -46,7 +47,7 @@ test "all who are inside the wall of a full pen count as in it, while the dog ba
     lap = tick / (3 * ticks_per_second)
     dog.bark()
     dog.step(around(farm, F64(lap) * 2.4, F64(lap % 3) * 9.0))
-    flock.step(moor, dog, F64(tick) * tick_seconds)
+    flock.step(moor, alone(dog), F64(tick) * tick_seconds)
 
     walled_in = flock.sheep.filter(one => is_walled_in(farm, moor, one.body.at))
     expect tally.count_all(walled_in).all(count => count.on_hill == 0)

@@ -1,5 +1,6 @@
 // What a tick promises about things as they were `before` it and are `after` it. `Day.step` claims
 // all of these, so they reach as far as the call that the page makes.
+import ./brace { Brace }
 import ./crowd
 import ./dog { Dog }
 import ./farms { Farm }
@@ -27,13 +28,13 @@ pub spec fn walls_and_pens_hold(before: [Sheep], after: [Sheep], moor: Moor) -> 
   }
 }
 
-// What would become of one sheep on a moor that had no dog. This isn't given one, so he can't reach
-// her through her neighbors either.
-spec fn with_no_dog(before: [Sheep], k: Int, moor: Moor, seconds: F64) -> Sheep {
+// What would become of one sheep on a moor that had just one dog, or none. This isn't given any
+// other, so he can't reach her through her neighbors either.
+spec fn with_only(dog: Dog?, before: [Sheep], k: Int, moor: Moor, seconds: F64) -> Sheep {
   mother = if before[k].birth.mother is some(number) { before.get(number)?.body.at } else { none }
   is_frightened = before.map(one => one.is_frightened())
   company = crowd.company_of(before.map(one => one.body), is_frightened, moor.sight)
-  before[k].next_with_no_dog(moor, mother, company[k], seconds)
+  before[k].next_with(moor, dog, mother, company[k], seconds)
 }
 
 spec fn minds(one: Sheep, moor: Moor, dog: Dog) -> Bool {
@@ -41,34 +42,63 @@ spec fn minds(one: Sheep, moor: Moor, dog: Dog) -> Bool {
     and not stand_between(moor.walls, one.body.at, dog.at)
 }
 
-// If the dog is behind a wall or out of reach, she does exactly what she'd do without him. So she
-// neither runs from him nor grows more afraid.
+// If a dog is behind a wall or out of reach, she does exactly what she'd do without him, even as
+// she flees from the other. If both are, she neither runs nor grows more afraid.
 pub spec fn an_unseen_dog_changes_nothing(
   before: [Sheep],
   after: [Sheep],
   moor: Moor,
-  dog: Dog,
+  dogs: Brace<Dog>,
   seconds: F64,
 ) -> Bool {
   every k, was in before {
-    if not minds(was, moor, dog) {
-      identical(after[k], with_no_dog(before, k, moor, seconds))
+    match (minds(was, moor, dogs.cap), minds(was, moor, dogs.tweed)) {
+      (true, true) => true
+      (true, false) => identical(after[k], with_only(dogs.cap, before, k, moor, seconds))
+      (false, true) => identical(after[k], with_only(dogs.tweed, before, k, moor, seconds))
+      (false, false) => identical(after[k], with_only(none, before, k, moor, seconds))
         and after[k].fear <= was.fear
-        and after[k].intent is not :flee(_)
+        and after[k].intent is not (:flee(_) | :flee_both(_, _))
     }
   }
 }
 
-// Otherwise she's frightened, and flees from where he stands, unless she has a mother to follow.
-pub spec fn a_seen_dog_frightens(before: [Sheep], after: [Sheep], moor: Moor, dog: Dog) -> Bool {
+// If she minds either, she's frightened. She flees from where each one that she minds stands, and
+// from no other, unless she has a mother to follow.
+pub spec fn a_seen_dog_frightens(
+  before: [Sheep],
+  after: [Sheep],
+  moor: Moor,
+  dogs: Brace<Dog>,
+) -> Bool {
   every k, was in before {
-    if minds(was, moor, dog) {
+    (minds_cap, minds_tweed) = (minds(was, moor, dogs.cap), minds(was, moor, dogs.tweed))
+    if minds_cap or minds_tweed {
       after[k].is_frightened() and match after[k].intent {
-        :flee(threat) => threat.at == dog.at
+        :flee(threat) => minds_cap != minds_tweed
+          and threat.at == (if minds_cap { dogs.cap.at } else { dogs.tweed.at })
+        :flee_both(one, other) =>
+          minds_cap and minds_tweed and one.at == dogs.cap.at and other.at == dogs.tweed.at
         :follow_mother(_) => sees_its_mother(was, before, moor)
         else => false
       }
     }
+  }
+}
+
+// She's just as afraid as the worse of the two would have made her by himself.
+pub spec fn two_dogs_frighten_as_the_harder_would(
+  before: [Sheep],
+  after: [Sheep],
+  moor: Moor,
+  dogs: Brace<Dog>,
+  seconds: F64,
+) -> Bool {
+  every k in 0..before.size {
+    after[k].fear == max(
+      with_only(dogs.cap, before, k, moor, seconds).fear,
+      with_only(dogs.tweed, before, k, moor, seconds).fear,
+    )
   }
 }
 
@@ -77,7 +107,7 @@ spec fn sees_its_mother(one: Sheep, flock: [Sheep], moor: Moor) -> Bool {
     and not stand_between(moor.walls, one.body.at, flock[mother].body.at)
 }
 
-// A lamb follows its own mother just when it can see her, and then the dog doesn't alter its step.
+// A lamb follows its own mother just when it can see her, and then neither dog alters its step.
 pub spec fn lambs_follow_their_mothers(
   before: [Sheep],
   after: [Sheep],
@@ -87,7 +117,7 @@ pub spec fn lambs_follow_their_mothers(
   every k, was in before {
     if was.birth.mother is some(mother) and sees_its_mother(was, before, moor) {
       after[k].intent == :follow_mother(before[mother].body.at)
-        and identical(after[k].body, with_no_dog(before, k, moor, seconds).body)
+        and identical(after[k].body, with_only(none, before, k, moor, seconds).body)
     } else {
       after[k].intent is not :follow_mother(_)
     }

@@ -1,5 +1,6 @@
 // One sheep, and what becomes of her in one tick.
 import ./body { Body }
+import ./brace { Brace, Name }
 import ./crowd { Company }
 import ./dog { Dog }
 import ./farms { Farm }
@@ -39,7 +40,7 @@ pub fn Sheep.is_in_own_pen(self) -> Bool { pens.holds(@birth.farm, @body.at) }
 pub fn Sheep.next(
   self,
   moor: Moor,
-  dog: Dog,
+  dogs: Brace<Dog>,
   mother: Point?,
   company: Company,
   seconds: F64,
@@ -48,52 +49,62 @@ pub fn Sheep.next(
   claim result.body.at == @body.at or not stand_between(moor.walls, @body.at, result.body.at)
   claim if @is_in_own_pen() and not @is_lamb() { result.is_in_own_pen() }
 
-  // With a wall in the way, she does exactly what she'd do if there were no dog.
-  claim if stand_between(moor.walls, @body.at, dog.at) {
-    identical(result, @next_with_no_dog(moor, mother, company, seconds))
+  // With a wall in the way of one dog, she does exactly what she'd do if there were only the other.
+  claim every name: Name {
+    if stand_between(moor.walls, @body.at, dogs.of(name).at) {
+      identical(result, @next_with(moor, dogs.of(name.other()), mother, company, seconds))
+    }
   }
 
-  claim if result.fear > @fear or result.intent is :flee(_) {
-    not stand_between(moor.walls, @body.at, dog.at)
+  claim if result.fear > @fear or result.intent is :flee(_) | :flee_both(_, _) {
+    any name: Name { not stand_between(moor.walls, @body.at, dogs.of(name).at) }
   }
 
-  claim if @body.at.is_within(dog.stance.reach, dog.at)
-      and not stand_between(moor.walls, @body.at, dog.at) {
-    result.is_frightened()
+  claim every name: Name {
+    if @body.at.is_within(dogs.of(name).stance.reach, dogs.of(name).at)
+        and not stand_between(moor.walls, @body.at, dogs.of(name).at) {
+      result.is_frightened()
+    }
   }
 
   claim if mother is some(place) {
     (result.intent == :follow_mother(place)) == not stand_between(moor.walls, @body.at, place)
   }
 
-  @reacting(moor, mind.look_for_dog(moor.walls, @body.at, dog), mother, company, seconds)
+  from_cap = mind.look_for_dog(moor.walls, @body.at, dogs.cap)
+  from_tweed = mind.look_for_dog(moor.walls, @body.at, dogs.tweed)
+  @reacting(moor, from_cap, from_tweed, mother, company, seconds)
 }
 
-pub spec fn Sheep.next_with_no_dog(
+// What she'd do on a moor that had just one dog, or none.
+pub spec fn Sheep.next_with(
   self,
   moor: Moor,
+  only_dog: Dog?,
   mother: Point?,
   company: Company,
   seconds: F64,
 ) -> Sheep {
-  @reacting(moor, none, mother, company, seconds)
+  threat = if only_dog is some(dog) { mind.look_for_dog(moor.walls, @body.at, dog) } else { none }
+  @reacting(moor, threat, none, mother, company, seconds)
 }
 
 fn Sheep.reacting(
   self,
   moor: Moor,
-  threat: Threat?,
+  one: Threat?,
+  other: Threat?,
   mother: Point?,
   company: Company,
   seconds: F64,
 ) -> Sheep {
   seen_mother = mind.look_for_mother(moor.walls, @body.at, mother)
-  fear = mind.next_fear(@fear, threat)
+  fear = mind.next_fear(@fear, mind.harder(one, other))
   is_at_own_pen = @is_in_own_pen() or pens.is_at_gate(@birth.farm, @body.at)
   var sheep = Sheep {
     ..self,
     fear,
-    intent: mind.decide(seen_mother, threat, fear >= fright, is_at_own_pen),
+    intent: mind.decide(seen_mother, one, other, fear >= fright, is_at_own_pen),
     unrest_ticks: if fear >= fright { longest_unrest } else { max(@unrest_ticks, 1) - 1 },
   }
 

@@ -1,4 +1,5 @@
 import ./point { at }
+import ./shepherding { alone, far_dog }
 
 fn ewe(farm: Farm, place: Point) -> Sheep { Sheep(Birth { farm, patch: farm.summit }, place) }
 
@@ -12,13 +13,11 @@ fn barking_at(place: Point) -> Dog {
   dog
 }
 
-fn far_dog() -> Dog { Dog(at(0.0, 0.0)) }
-
 fn after(start: Sheep, seconds: u8, dog: Dog, mother: Point? = none) -> Sheep {
   moor = Moor()
   var sheep = start
   for tick in 0..Int(seconds) * ticks_per_second {
-    sheep = sheep.next(moor, dog, mother, Company {}, F64(tick) / F64(ticks_per_second))
+    sheep = sheep.next(moor, alone(dog), mother, Company {}, F64(tick) / F64(ticks_per_second))
   }
 
   sheep

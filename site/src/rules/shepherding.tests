@@ -1,9 +1,16 @@
-// A plain way for a test to work the dog.
+// Plain ways for a test to work the dogs.
 import vectors { vec2 }
+import ./brace { Brace }
 import ./day { Day }
+import ./dog { Dog }
 import ./farms { Farm }
-import ./point { Point }
+import ./point { Point, at }
 import ./trods { Trods }
+
+// This one is beyond the boundary, where no sheep can see him.
+pub fn far_dog() -> Dog { Dog(at(0.0, 0.0)) }
+
+pub fn alone(dog: Dog) -> Brace<Dog> { Brace { cap: dog, tweed: far_dog() } }
 
 pub fn ways_to_pen(today: Day, farm: Farm) -> Trods {
   Trods.toward(farm.pen, trods.going(today.moor.walls))

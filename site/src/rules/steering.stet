@@ -1,5 +1,5 @@
 // Turns what a sheep has decided into a velocity, in meters a second. Nothing here is told about
-// the dog, except through her intent.
+// the dogs, except through her intent.
 import vectors { vec2 }
 import ./crowd { Company }
 import ./mind { Threat, terror }
@@ -19,6 +19,8 @@ pub fn wanted_velocity(sheep: Sheep, moor: Moor, company: Company, seconds: F64)
   match sheep.intent {
     :follow_mother(mother) => following(sheep, mother)
     :flee(threat) => fleeing(sheep, threat) + crowding(sheep, company) + answering_call(sheep)
+    :flee_both(one, other) =>
+      fleeing_both(sheep, one, other) + crowding(sheep, company) + answering_call(sheep)
     :huddle => crowding(sheep, company) + answering_call(sheep)
     :settle => settling(sheep)
     :go_home => homing(sheep, moor, seconds)
@@ -31,7 +33,7 @@ pub fn jostling(sheep: Sheep, company: Company, wanted: Vector) -> Vector {
   at_most(company.shove * 10.0, gallop) + match sheep.intent {
     :go_home => company.elbow * 0.6 + sidestep(sheep.body.velocity, wanted)
     :settle => company.elbow * 0.6
-    :follow_mother(_) | :flee(_) | :huddle => vec2(0.0, 0.0)
+    :follow_mother(_) | :flee(_) | :flee_both(_, _) | :huddle => vec2(0.0, 0.0)
   }
 }
 
@@ -47,6 +49,13 @@ fn following(lamb: Sheep, mother: Point) -> Vector {
 
 fn fleeing(sheep: Sheep, threat: Threat) -> Vector {
   threat.at.to(sheep.body.at).normalize_or_zero() * (0.6 + 6.0 * F64(threat.pressure) / F64(terror))
+}
+
+// Their pushes add up, so equal and opposite ones cancel. But she goes no faster than the harder
+// one alone would send her.
+fn fleeing_both(sheep: Sheep, one: Threat, other: Threat) -> Vector {
+  (from_one, from_other) = (fleeing(sheep, one), fleeing(sheep, other))
+  at_most(from_one + from_other, max(from_one.length(), from_other.length()))
 }
 
 // She makes for the middle of her neighbors, and runs the way that they're running.
