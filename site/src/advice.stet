@@ -1,4 +1,4 @@
-// A few words on how to work the dog, which begin when he first moves.
+// A few words on how to work the dogs, which begin when either is first sent.
 import ./controls
 import ./rules/brace { Name }
 
@@ -14,7 +14,7 @@ pub view Advice() {
   var said: Size = 0
 
   task move_on {
-    while controls.goal == Name.cap.start { await sleep(1s) }
+    while Name.all.all(name => controls.orders.posts.of(name).at == name.start) { await sleep(1s) }
     while @said < sayings.size {
       await sleep(12s)
       @said += 1

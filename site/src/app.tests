@@ -10,6 +10,7 @@ import ./rules/land
 import ./rules/pens
 import ./rules/point { Point, at }
 import ./rules/sheep { Sheep }
+import ./rules/shepherding { cap_to }
 import ./rules/tracks
 
 with test_tabs
@@ -139,7 +140,7 @@ test "running sheep leave pale tracks in the heather, which outlast the loss of 
   tab = open_moor()
   var twin = twin_day()
   goal = at(96.0, 156.0)
-  for _ in 0..60 { twin.step(goal) }
+  for _ in 0..60 { twin.step(cap_to(goal)) }
   worn = worn_heather(twin).filter(place => place.is_within(28, goal))
   unworn =
     worn.map(place => (place, color_of(tab, place))).filter(((_, color)) => purpleness(color) > 115)

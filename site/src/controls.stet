@@ -1,19 +1,19 @@
-// What the player has asked for: where to look, and what the dog should do.
+// What the player has asked for: where to look, and what the dogs should do.
 import extra/gestures
 import ./camera { Camera }
 import ./hand { Hand }
-import ./rules/brace { Name }
+import ./rules/brace { Brace }
 import ./rules/dog { Dog }
+import ./rules/orders { Orders }
 import ./rules/point { Point, Vector }
 
 pub var lens = Camera()
-pub var goal = Name.cap.start
-var wants_bark = false
+pub var orders = Orders()
 var hand = Hand()
 
 pub fn reset(frame: Vector) {
   @lens = Camera(frame)
-  @goal = Name.cap.start
+  @orders = Orders()
   @hand.stop_aiming()
 }
 
@@ -25,14 +25,15 @@ pub fn keep_up(frame: Vector, dog: Dog, progress: F64, seconds: F64, now: F64) {
   follow_aim()
 }
 
-// Moves the dog's goal by some meters, and stops it from following the pointer until that moves.
+// Moves the worked dog's goal by some meters, and stops it from following the pointer until that
+// moves.
 pub fn nudge(offset: Vector) {
   @hand.stop_aiming()
-  @goal = Point.near(@goal.meters() + offset)
+  @orders.send(Point.near(@orders.goal().meters() + offset))
 }
 
-pub fn bark() { @wants_bark = true }
-pub fn take_bark() -> Bool { replace(edit @wants_bark, false) }
+pub fn bark() { @orders.bark() }
+pub fn take_barks() -> Brace<Bool> { @orders.take_barks() }
 pub fn zoom_by(scale: F64) { @lens.zoom_by(scale) }
 
 // ## The pointer
@@ -58,5 +59,5 @@ pub fn turn_wheel(event: PointerEvent) { @lens.follow(gestures.wheel(event, alwa
 
 // As the view slides, the place under the pointer changes.
 fn follow_aim() {
-  if @hand.aim is some(pixel) { @goal = Point.near(@lens.place_at(pixel)) }
+  if @hand.aim is some(pixel) { @orders.send(Point.near(@lens.place_at(pixel))) }
 }

@@ -1,5 +1,6 @@
 import test_tabs { css, wait }
 import ./looking { brightness, color_of, look, open_moor, pixel_of, send_dog, shows_dog }
+import ./rules/brace { Name }
 import ./rules/point { at }
 
 with test_tabs

@@ -7,6 +7,7 @@ import vectors { vec2 }
 import widgets/toasts
 import ./controls
 import ./picture/scene { Scene }
+import ./rules/brace { Name }
 import ./rules/dawn { EweCount }
 import ./rules/day { Day, Hour, Phase }
 import ./rules/farms { Farm }
@@ -110,8 +111,12 @@ fn play_while_gpu_lasts(edit today: Day, canvas: HTMLCanvasElement) {
 }
 
 fn tick(edit today: Day) {
-  if controls.take_bark() { today.bark(:cap) }
-  today.step(controls.goal)
+  barks = controls.take_barks()
+  for name in Name.all {
+    if barks.of(name) { today.bark(name) }
+  }
+
+  today.step(controls.orders.posts)
   announce(today)
   report(today)
 }

@@ -7,6 +7,7 @@ import ./rules/day { Day, Hour, sunrise }
 import ./rules/farms { Farm }
 import ./rules/pace { ticks_per_second }
 import ./rules/point { Point, Vector }
+import ./rules/shepherding { cap_to }
 
 // A GPU that's drawn in software is slow, so the page has few frames, and draws only for `look`.
 fn slow_tab() -> BrowserTab {
@@ -76,7 +77,7 @@ pub fn shows_dog(tab: BrowserTab, place: Point) -> Bool { brightness(color_of(ta
 // so that this one can say what the page should show.
 pub fn twin_day(ewes_each: EweCount = ewes_per_farm, from_hour: Hour = sunrise) -> Day {
   var twin = Day(1, from_hour: from_hour, ewes_each: ewes_each)
-  for _ in 0..12 { twin.step(Name.cap.start) }
+  for _ in 0..12 { twin.step(cap_to(Name.cap.start)) }
   twin
 }
 
@@ -85,5 +86,5 @@ pub fn play_both(tab: BrowserTab, edit twin: Day, goal: Point, seconds: u8) {
   send_dog(tab, goal)
   wait(1s * Int(seconds) - 200ms)
   look(tab)
-  for _ in 0..Int(seconds) * ticks_per_second { twin.step(goal) }
+  for _ in 0..Int(seconds) * ticks_per_second { twin.step(cap_to(goal)) }
 }

@@ -2,7 +2,7 @@ import test_tabs { BoundingBox, BrowserTab, becomes_true, css, open_tab, role, w
 import vectors { vec2 }
 import ./looking { brightness, color_of, open_moor, open_undrawn_moor, send_dog, twin_day }
 import ./rules/point { Vector, at }
-import ./rules/shepherding
+import ./rules/shepherding { cap_to }
 
 with test_tabs
 
@@ -50,7 +50,7 @@ test "each full pen is announced, and the last one ends the gather" {
     while shepherding.next_goal(twin, farm, way) is some(goal) {
       send_dog(tab, goal)
       wait(400ms)
-      for _ in 0..8 { twin.step(goal) }
+      for _ in 0..8 { twin.step(cap_to(goal)) }
     }
 
     expect tab.has_text(css(".toasts"), "All of {farm.title}'s sheep are in.")
@@ -192,7 +192,7 @@ test "a press that's held while the last sheep is penned asks nothing when it's 
     way = shepherding.ways_to_pen(twin, farm)
     while shepherding.next_goal(twin, farm, way) is some(goal) {
       send_dog(tab, goal)
-      for _ in 0..8 { twin.step(goal) }
+      for _ in 0..8 { twin.step(cap_to(goal)) }
       if twin.phase() == :gathered { tab.pointer_down() }
       wait(400ms)
     }

@@ -6,13 +6,14 @@ import ../rules/day { Day }
 import ../rules/land
 import ../rules/pace { ticks_per_second }
 import ../rules/point { Point, at }
+import ../rules/shepherding { cap_to }
 
 // The dog is sent here for three seconds, at noon, when a sheep's shadow is short.
 const goal = at(96.0, 156.0)
 
 fn day_after_run(ewes_each: EweCount) -> Day {
   var twin = twin_day(ewes_each, from_hour: 12)
-  for _ in 0..60 { twin.step(goal) }
+  for _ in 0..60 { twin.step(cap_to(goal)) }
   twin
 }
 
@@ -74,7 +75,7 @@ const close_seconds = 20
 
 fn day_after_wait(ewes_each: EweCount) -> Day {
   var twin = twin_day(ewes_each, from_hour: 12)
-  for _ in 0..close_seconds * ticks_per_second { twin.step(Name.cap.start) }
+  for _ in 0..close_seconds * ticks_per_second { twin.step(cap_to(Name.cap.start)) }
   twin
 }
 

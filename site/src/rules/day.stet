@@ -1,12 +1,11 @@
 // One day's gather: the moor, the flock, the dogs and the time.
 import ./brace { Brace, Name, each_dog }
 import ./dawn
-import ./dog { Dog }
+import ./dog { Dog, Post }
 import ./farms { Farm }
 import ./flock { Flock }
 import ./moor { Moor }
 import ./pace { tick_seconds, ticks_per_second }
-import ./point { Point }
 import ./promises
 import ./tally { Count }
 import ./tracks { Tracks }
@@ -65,12 +64,19 @@ pub fn Day.new(
   }
 }
 
-// Moves everything on by one tick, with Cap heading for `goal`.
-pub fn Day.step(edit self, goal: Point) {
+// Moves everything on by one tick, with each dog heading for his own post.
+pub fn Day.step(edit self, posts: Brace<Post>) {
   claim @ticks == old @ticks + 1 and identical(@moor, old @moor)
   claim @tracks.keeps_all_of(old @tracks)
   claim promises.each_step_onto_new_ground_leaves_a_print(@tracks, @flock.sheep)
   claim promises.only_trodden_ground_changes(old @tracks, @tracks, @flock.sheep)
+
+  // Neither dog heeds the other's orders, and one who holds his post on his feet never lies down.
+  claim every name: Name {
+    (was, post) = ((old @dogs).of(name), posts.of(name))
+    identical(@dogs.of(name), was.after_tick(post))
+      and if post.is_held and was.stance != :lying { @dogs.of(name).stance != :lying }
+  }
 
   // The sheep go by this day's own walls, and by the dogs as they now stand.
   spec before = old @flock.sheep
@@ -88,7 +94,8 @@ pub fn Day.step(edit self, goal: Point) {
   claim promises.lambs_follow_their_mothers(before, @flock.sheep, @moor, @seconds())
 
   @ticks += 1
-  @dogs.cap.step(goal)
+  @dogs.cap.step(posts.cap.at, is_holding: posts.cap.is_held)
+  @dogs.tweed.step(posts.tweed.at, is_holding: posts.tweed.is_held)
   @flock.step(@moor, @dogs, @seconds())
   for k, sheep in @flock.sheep {
     // No sheep wipes out an earlier one's print.

@@ -1,10 +1,10 @@
 import ./point { at }
-import ./shepherding
+import ./shepherding { cap_to }
 
 fn gather(edit day: Day, farm: Farm) {
   to_pen = shepherding.ways_to_pen(day, farm)
   while shepherding.next_goal(day, farm, to_pen) is some(goal) {
-    for _ in 0..ticks_per_second / 2 { day.step(goal) }
+    for _ in 0..ticks_per_second / 2 { day.step(cap_to(goal)) }
   }
 }
 
@@ -30,10 +30,10 @@ fn stir(edit day: Day) {
     at(30.0, 40.0), at(370.0, 40.0), at(370.0, 112.0), at(30.0, 112.0), at(30.0, 184.0),
     at(370.0, 184.0),
   ] {
-    while not day.dogs.cap.at.is_within(5, corner) { day.step(corner) }
+    while not day.dogs.cap.at.is_within(5, corner) { day.step(cap_to(corner)) }
   }
 
-  for _ in 0..10 * ticks_per_second { day.step(at(400.0, 224.0)) }
+  for _ in 0..10 * ticks_per_second { day.step(cap_to(at(400.0, 224.0))) }
 }
 
 // These are the first two days that the page gives.
@@ -48,6 +48,6 @@ test "one dog can pen all 2,500 sheep by sunset" {
 
 test "a minute passes on the moor in each second" {
   var day = Day(1, ewes_each: 1)
-  for _ in 0..3 * ticks_per_second { day.step(Name.cap.start) }
+  for _ in 0..3 * ticks_per_second { day.step(cap_to(Name.cap.start)) }
   expect day.minutes() == 7 * 60 + 3
 }

@@ -1,4 +1,4 @@
-// The dog, who runs wherever he's sent and clears a wall at a bound.
+// A dog, who runs wherever he's sent and clears a wall at a bound.
 import vectors { vec2 }
 import ./pace { tick_seconds, ticks_per_second }
 import ./point { Point, Vector }
@@ -17,6 +17,9 @@ pub table Stance | reach: u8 {
   running        | 40
   barking        | 58
 }
+
+// Where a dog was last sent. While he holds it he doesn't lie down, unless he's lying already.
+pub data Post { at: Point, is_held: Bool = false }
 
 pub type Dog {
   pub readonly at: Point,
@@ -37,14 +40,17 @@ pub fn Dog.bark(edit self) {
   (@stance, @bark_ticks_left, @still_ticks) = (:barking, bark_ticks, 0)
 }
 
-pub fn Dog.step(edit self, goal: Point) {
+pub fn Dog.step(edit self, goal: Point, is_holding: Bool = false) {
+  claim if is_holding and old @stance != :lying { @stance != :lying }
+
   way = @at.to(goal)
   wanted = way.normalize_or_zero() * min(way.length() * 4.0, top_speed)
   @velocity = @velocity.mix(wanted, 0.5)
   (@was_at, @at) = (@at, Point.near(@at.meters() + @velocity * tick_seconds))
   @heading = (@heading + @velocity * 0.12).normalize() else @heading
 
-  @still_ticks = if @velocity.length() > 1.0 {
+  stays_up = is_holding and @stance != :lying
+  @still_ticks = if stays_up or @velocity.length() > 1.0 {
     0
   } else {
     min(@still_ticks + 1, ticks_before_lying)
@@ -52,6 +58,13 @@ pub fn Dog.step(edit self, goal: Point) {
 
   @bark_ticks_left = max(@bark_ticks_left - 1, 0)
   @stance = @next_stance()
+}
+
+// What a tick makes of him. He goes by his own post, and by nothing else.
+pub spec fn Dog.after_tick(self, post: Post) -> Dog {
+  var dog = self
+  dog.step(post.at, is_holding: post.is_held)
+  dog
 }
 
 fn Dog.next_stance(self) -> Stance {

@@ -2,8 +2,9 @@
 import vectors { vec2 }
 import ./brace { Brace }
 import ./day { Day }
-import ./dog { Dog }
+import ./dog { Dog, Post }
 import ./farms { Farm }
+import ./orders { Orders }
 import ./point { Point, at }
 import ./trods { Trods }
 
@@ -11,6 +12,13 @@ import ./trods { Trods }
 pub fn far_dog() -> Dog { Dog(at(0.0, 0.0)) }
 
 pub fn alone(dog: Dog) -> Brace<Dog> { Brace { cap: dog, tweed: far_dog() } }
+
+// The posts that a player gives who has sent Cap here, and has never swapped.
+pub fn cap_to(goal: Point) -> Brace<Post> {
+  var given = Orders()
+  given.send(goal)
+  given.posts
+}
 
 pub fn ways_to_pen(today: Day, farm: Farm) -> Trods {
   Trods.toward(farm.pen, trods.going(today.moor.walls))
