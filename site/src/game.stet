@@ -106,7 +106,7 @@ fn play_while_gpu_lasts(edit today: Day, canvas: HTMLCanvasElement) {
     progress = unspent / tick_seconds
     controls.keep_up(size_of(canvas), today.dogs.cap, progress, seconds, now)
     graphics.resize_to_display(canvas)
-    picture.draw(canvas, controls.lens.view(), today, progress)
+    picture.draw(canvas, controls.lens.view(), today, controls.orders.worked, progress)
   }
 }
 

@@ -70,8 +70,14 @@ pub fn send_dog(tab: BrowserTab, place: Point) {
   tab.point_at(css("canvas"), pixel.x, pixel.y)
 }
 
-// Nothing else is as black as the dog's back.
+// Nothing else is as black as Cap's back.
 pub fn shows_dog(tab: BrowserTab, place: Point) -> Bool { brightness(color_of(tab, place)) < 42 }
+
+// Bracken and the trees are browner than Tweed's back, and duller.
+pub fn shows_tweed(tab: BrowserTab, place: Point) -> Bool {
+  color = color_of(tab, place)
+  color.r > 160 and color.r > color.g + 45 and color.g > color.b + 25
+}
 
 // The same day that a page has when `open_moor` returns, 600 ms in. A test plays the two in step,
 // so that this one can say what the page should show.

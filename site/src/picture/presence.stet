@@ -1,4 +1,4 @@
-// A pale wash on the ground from which a sheep would see the dog and mind him. Walls cut it off.
+// A pale wash on the ground from which a sheep would see a dog and mind him. Walls cut it off.
 import gpu
 import graphics { RenderPass }
 import shading { Quad, Rgba, Vec2, exp, rgb, smoothstep }

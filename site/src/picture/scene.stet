@@ -3,6 +3,7 @@ import browser
 import gpu
 import graphics { Frame, RenderPass, Texture }
 import shading { Camera2d, black, transparent }
+import ../rules/brace { Brace, Name, each_dog }
 import ../rules/day { Day }
 import ../rules/pace { tick_seconds }
 import ./collie { Collie }
@@ -29,30 +30,48 @@ pub type Scene {
   scenery: Scenery,
   prints: Hoofprints,
   prints_tick: Size = 0,
-  presence: Presence = Presence {},
+  presences: Brace<Presence> = Brace { cap: Presence {}, tweed: Presence {} },
   time: F32 = 0,
 }
 
 // Everything that moves, as it's posed for one frame.
-data Figures { flock: List<Fleece>, dog: Collie, people: List<Shepherd>, skein: List<Goose> }
+data Figures {
+  flock: List<Fleece>,
+  worked_dog: Collie,
+  other_dog: Collie,
+  people: List<Shepherd>,
+  skein: List<Goose>,
+}
 
 pub fn Scene.new(day: Day) -> Scene {
   Scene { terrain: Terrain(), scenery: Scenery(day.moor.walls), prints: Hoofprints.of(day.tracks) }
 }
 
 // Frames come more often than ticks. `progress` runs from 0.0 at one tick to 1.0 at the next.
-pub fn Scene.draw(edit self, canvas: HTMLCanvasElement, view: Camera2d, day: Day, progress: F64) {
+pub fn Scene.draw(
+  edit self,
+  canvas: HTMLCanvasElement,
+  view: Camera2d,
+  day: Day,
+  worked: Name,
+  progress: F64,
+) {
   sky = Sky.at(F32(day.seconds() + progress * tick_seconds))
   seconds = max(sky.time - replace(edit @time, sky.time), 0)
-  @presence.follow(day.dogs.cap, progress, seconds)
+  for name in Name.all {
+    @presences.of(name).follow(day.dogs.of(name), progress, seconds)
+  }
+
   @refresh_prints(day)
 
   var frame = Frame(canvas)
   light = Light(edit frame, sky, view, @terrain)
+  collies = each_dog(name => Collie.of(name, day.dogs.of(name), day.moor.walls, progress, light))
   figures = Figures {
     flock: day.flock.sheep.map(sheep => Fleece.of(sheep, progress, sky.time)),
-    dog: Collie.of(day.dogs.cap, day.moor.walls, progress, light),
-    people: shepherds.watching(@presence.at),
+    worked_dog: collies.of(worked),
+    other_dog: collies.of(worked.other()),
+    people: shepherds.watching(collies.of(worked).at),
     skein: geese.skein(sky.time),
   }
 
@@ -71,15 +90,17 @@ fn Scene.draw_layers(
   pass.camera = light.view
   ground.draw(edit pass, @terrain, @prints, shade, light)
   holdings.draw(edit pass, day.counts, @terrain, light)
-  @presence.draw(edit pass, day.moor.walls, light)
+  for name in Name.all { @presences.of(name).draw(edit pass, day.moor.walls, light) }
   stones.draw(edit pass, @scenery.stones, light)
   fleeces.draw(edit pass, gpu.Buffer.of(figures.flock), light)
   shepherds.draw(edit pass, gpu.Buffer.of(figures.people), light)
   flags.draw(edit pass, @scenery.flags, light)
   trees.draw(edit pass, @scenery.boughs, light)
 
-  // The dog goes over the trees, so that the player never loses him.
-  figures.dog.draw(edit pass, light)
+  // The dogs go over the trees, so that the player never loses them.
+  figures.worked_dog.draw_ring(edit pass, light)
+  figures.other_dog.draw(edit pass, light)
+  figures.worked_dog.draw(edit pass, light)
   geese.draw(edit pass, gpu.Buffer.of(figures.skein), light)
   pass.fill_with_alpha(
     :alpha,
@@ -89,7 +110,8 @@ fn Scene.draw_layers(
 
 fn Figures.casters(self) -> List<Caster> {
   @flock.map(sheep => sheep.caster())
-    + @dog.casters()
+    + @worked_dog.casters()
+    + @other_dog.casters()
     + @people.map(shepherd => shepherd.caster())
     + @skein.map(goose => goose.caster())
 }

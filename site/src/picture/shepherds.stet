@@ -1,4 +1,4 @@
-// A shepherd stands by each gate in the farm's color, and turns to watch the dog.
+// A shepherd stands by each gate in the farm's color, and turns to watch the worked dog.
 import gpu
 import graphics { RenderPass }
 import shading { Quad, Rgb, Rgba, Vec2, srgb, vec2 }

@@ -1,10 +1,11 @@
 // The two dogs' names, and a pair of anything that they have one each of.
-import ./point { Point, at }
+import vectors { vec2 }
+import ./point { Point, Vector, at }
 
-// `start` is where he lies at dawn.
-pub table Name | title: Str | start: Point {
-  cap          | "Cap"      | at(187.0, 108.0)
-  tweed        | "Tweed"    | at(193.0, 108.0)
+// `start` is where he lies at dawn. From far off they'd overlap, if they both faced east.
+pub table Name | title: Str | start: Point     | facing: Vector {
+  cap          | "Cap"      | at(187.0, 108.0) | vec2(1.0, 0.0)
+  tweed        | "Tweed"    | at(193.0, 108.0) | vec2(0.0, 1.0)
 }
 
 pub fn Name.other(self) -> Name {

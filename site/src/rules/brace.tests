@@ -1,5 +1,4 @@
 // How sheep behave with two dogs on the moor.
-import vectors { vec2 }
 import ./dawn
 import ./dog { Dog }
 import ./farms { Farm }
@@ -7,7 +6,6 @@ import ./flock { Flock }
 import ./mind { Fear }
 import ./moor { Moor }
 import ./pace { tick_seconds, ticks_per_second }
-import ./point { Vector }
 import ./sheep { Sheep }
 import ./shepherding { alone, far_dog }
 import ./walls

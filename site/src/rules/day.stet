@@ -58,7 +58,7 @@ pub fn Day.new(
     flock,
     counts,
     ewes_each,
-    dogs: each_dog(name => Dog(name.start)),
+    dogs: each_dog(name => Dog(name.start, heading: name.facing)),
     tracks: Tracks(),
     ticks: from_hour * ticks_per_hour,
   }

@@ -25,13 +25,13 @@ pub type Dog {
   pub readonly at: Point,
   pub readonly was_at: Point,
   pub readonly velocity: Vector = vec2(0.0, 0.0),
-  pub readonly heading: Vector = vec2(1.0, 0.0),
+  pub readonly heading: Vector,
   pub readonly stance: Stance = :lying,
   pub readonly bark_ticks_left: Size = 0,
   still_ticks: Size = ticks_before_lying,
 }
 
-pub fn Dog.new(at: Point) -> Dog { Dog { at, was_at: at } }
+pub fn Dog.new(at: Point, heading: Vector = vec2(1.0, 0.0)) -> Dog { Dog { at, was_at: at, heading } }
 
 // Where he's drawn, in meters, as `progress` runs from 0.0 at one tick to 1.0 at the next.
 pub fn Dog.drawn_at(self, progress: F64) -> Vector { @was_at.meters().mix(@at.meters(), progress) }

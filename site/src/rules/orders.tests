@@ -36,7 +36,7 @@ test "a dog who's left running holds his post on his feet, until he's ordered an
   orders.swap()
   play(edit today, orders, 60)
   expect today.dogs.cap.at.is_within(1, at(193.0, 208.0)) and today.dogs.cap.stance == :lying
-  expect today.dogs.tweed == Dog(at(193.0, 108.0))
+  expect today.dogs.tweed.at == at(193.0, 108.0) and today.dogs.tweed.stance == :lying
 }
 
 test "a dog who's left barking finishes his bark, and stays on his feet" {
