@@ -160,3 +160,99 @@ test "of any presses by a finger or a pen, just those that are still and short a
     expect hand.aim == vec2(20.0, 50.0)
   }
 }
+
+// ## After a swap
+
+const dog = vec2(100.0, 50.0)
+
+fn pen(x: u8) -> PointerEvent { PointerEvent { ..mouse(x), pen: true, id: 7 } }
+
+// Returns where the dog is then being sent.
+fn move_past_dog(edit hand: Hand, event: PointerEvent) -> Vector? {
+  hand.reach_for_dog(event, dog)
+  _ = hand.move(event)
+  hand.aim
+}
+
+test "a mouse or a hovering pen steers nobody until it has come within 40 pixels of the dog" (
+  is_pen: Bool,
+  xs: List<u8>,
+) {
+  var hand = Hand(), has_come_near = false
+  _ = hand.move(if is_pen { pen(100) } else { mouse(100) })
+  hand.let_go_of_dog()
+  hand.pass_time(1000.0)
+  expect hand.aim is none
+  for x in [59, 141] + xs + [each(60, 140), 255] {
+    if 60 <= x <= 140 { has_come_near = true }
+    aim = move_past_dog(edit hand, if is_pen { pen(x) } else { mouse(x) })
+    expect aim == if has_come_near { some(vec2(F64(x), 50.0)) } else { none }
+  }
+}
+
+test "the first click sends the dog with no bark, and the other buttons don't send him" {
+  var hand = Hand()
+  hand.let_go_of_dog()
+  other = PointerEvent { ..mouse(200), button: each(1, 2) }
+  expect not hand.press(other) and not hand.lift(other) and hand.aim is none
+  expect not hand.press(mouse(200)) and not hand.lift(mouse(200)) and hand.aim == vec2(200.0, 50.0)
+  expect move_past_dog(edit hand, mouse(250)) == vec2(250.0, 50.0)
+  expect hand.press(mouse(250))
+}
+
+test "a new press of a finger or a pen is an order at once, and doesn't wake the mouse" {
+  var hand = Hand()
+  hand.let_go_of_dog()
+  tap = each(finger(1, 200), pen(200))
+  expect not hand.press(tap) and hand.lift(tap) and hand.aim == vec2(200.0, 50.0)
+  expect move_past_dog(edit hand, mouse(20)) == vec2(200.0, 50.0)
+}
+
+test "a finger or a pen that was down at the swap gives no more orders, even over the dog" (
+  is_pen: Bool,
+  held: Lag,
+  xs: List<u8>,
+  swaps_twice: Bool,
+) {
+  landing = if is_pen { pen(20) } else { finger(1, 20) }
+  var hand = Hand()
+  expect not hand.press(landing)
+  hand.pass_time(F64(held * 2))
+  hand.let_go_of_dog()
+  if swaps_twice { hand.let_go_of_dog() }
+  hand.pass_time(250.0)
+  for x in xs {
+    expect move_past_dog(edit hand, PointerEvent { ..landing, x: F64(x) }) is none
+  }
+
+  expect not hand.lift(PointerEvent { ..landing, time_stamp: 250.0 }) and hand.aim is none
+  expect move_past_dog(edit hand, pen(20)) is none
+  expect not hand.press(landing) and hand.lift(landing) and hand.aim == vec2(20.0, 50.0)
+}
+
+test "a new finger works the dog while an old one still rests, and makes no pinch with it" {
+  var hand = Hand()
+  expect not hand.press(finger(1, 20))
+  hand.let_go_of_dog()
+  expect not hand.press(finger(2, 200, 1000.0))
+  expect move_past_dog(edit hand, finger(1, 90)) is none
+  expect not hand.lift(finger(1, 90, 1050.0)) and hand.aim is none
+  expect hand.lift(finger(2, 200, 1100.0)) and hand.aim == vec2(200.0, 50.0)
+}
+
+test "a pinch goes on through a swap, and sends nobody" {
+  var hand = Hand()
+  expect not hand.press(finger(1, 20)) and not hand.press(finger(2, 200))
+  hand.let_go_of_dog()
+  expect hand.move(finger(2, 250)) is not none
+  expect not hand.lift(finger(2, 250)) and move_past_dog(edit hand, finger(1, 100)) is none
+  expect not hand.lift(finger(1, 100)) and hand.aim is none
+}
+
+test "a right click sends nobody, and a long press isn't one" {
+  var hand = Hand()
+  right = PointerEvent { ..mouse(20), button: 2 }
+  expect not hand.press(right) and hand.is_right_click(right) and hand.aim is none
+  expect not hand.is_right_click(mouse(20))
+  expect not hand.press(each(finger(1, 20), pen(20))) and not hand.is_right_click(right)
+}
