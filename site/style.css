@@ -64,6 +64,7 @@ canvas { position: absolute; width: 100%; height: 100%; touch-action: none; curs
 
 .scoreboard li small { font-size: 0.9em; line-height: inherit; }
 .scoreboard li .rest { font-size: 0.85em; }
+.scoreboard .swap { flex: none; width: 7.2em; padding-inline: 0; touch-action: none; }
 .scoreboard em { font-style: normal; color: #f0c987; }
 .dye { display: inline-block; width: 0.8em; height: 0.8em; margin-right: 0.4em; border-radius: 50%; }
 
@@ -87,9 +88,20 @@ canvas { position: absolute; width: 100%; height: 100%; touch-action: none; curs
   .scoreboard li { padding: 0 0.4rem; }
 }
 
+/* The farms' figures have little room to spare here, so the swap button takes two lines. */
+@media (960px < width <= 1270px) {
+  .scoreboard { padding: 0 0.5rem; }
+  .scoreboard h1 { font-size: 1rem; }
+  .scoreboard li { padding: 0 0.3rem; }
+  .scoreboard .swap { width: 3.9em; padding: 0 0.2em; line-height: 1.1; white-space: normal; word-spacing: 2em; }
+}
+
 /* A narrow screen shows only each farm's name and how many are penned, with its color down the side. */
 @media (max-width: 960px) {
-  .scoreboard { flex-wrap: wrap; justify-content: space-between; gap: 0; height: 92px; padding: 0 0.5rem; }
+  .scoreboard { flex-wrap: wrap; gap: 0 0.4rem; height: 92px; padding: 0 0.5rem; }
+  .scoreboard hgroup { flex: 1; min-width: 0; }
+  .scoreboard h1 { font-size: min(1.2rem, 5vw); }
+  .scoreboard hgroup > * { overflow: hidden; text-overflow: ellipsis; }
   .scoreboard ul { flex-basis: 100%; order: 1; }
   .scoreboard li { position: relative; padding: 0 0 0 0.6em; border: none; font-size: min(0.8rem, 2.8vw); line-height: 1.3; }
   .scoreboard .dye { position: absolute; left: 0; width: 0.35em; height: 100%; border-radius: 0.2em; }

@@ -12,8 +12,12 @@ const most_pixels_per_meter = 20.0
 // This many pixels between the dog's middle and an edge leave room for all of him at any zoom.
 const dog_margin = 80.0
 
-// `frame` is the canvas's size, and `dog_at` is where the dog was last drawn.
-pub type Camera { frame: Vector, zoom: Zoom, dog_at: Vector }
+// After a swap, the view takes this long to reach the new dog, however far off he is.
+const turn_seconds = 0.6
+
+// `frame` is the canvas's size, and `dog_at` is where the worked dog was last drawn. `turn_left` is
+// how many seconds the view still has to reach him.
+pub type Camera { frame: Vector, zoom: Zoom, dog_at: Vector, turn_left: F64 = 0.0 }
 
 // A wide frame starts with the whole moor. In a tall one, such as a phone's, that would be a thin
 // strip, so the moor fills its height.
@@ -42,13 +46,17 @@ pub fn Camera.zoom_by(edit self, scale: F64) {
 pub fn Camera.can_zoom_in(self) -> Bool { @zoom.scale < @most_scale() }
 pub fn Camera.can_zoom_out(self) -> Bool { @zoom.scale > 1.0 }
 
+// Call this at a swap, with the place where the new dog is drawn.
+pub fn Camera.turn_to(edit self, dog_at: Vector) { (@dog_at, @turn_left) = (dog_at, turn_seconds) }
+
 // Call this just before each frame is drawn. While the dog moves, the view eases toward having him
 // in its middle half. He can outrun that, so once he's near an edge it keeps pace with him.
 pub fn Camera.follow_dog(edit self, dog: Dog, progress: F64, seconds: F64) {
   last_pixel = @pixel_of(@dog_at)
   @dog_at = dog.drawn_at(progress)
   pixel = @pixel_of(@dog_at)
-  ease = if dog.velocity.length() > 1.0 { min(seconds * 3.0, 1.0) } else { 0.0 }
+  chase = if dog.velocity.length() > 1.0 { min(seconds * 3.0, 1.0) } else { 0.0 }
+  ease = max(chase, @turn(seconds))
   eased = pixel.mix(pixel.max(@frame * 0.25).min(@frame * 0.75), ease)
 
   // If the player has moved the view away from him, it mustn't jump back.
@@ -74,6 +82,14 @@ pub fn Camera.pixel_of(self, place: Vector) -> Vector {
 pub fn Camera.view(self) -> Camera2d {
   top_left = @place_at(vec2(0.0, 0.0))
   Camera2d { top_left: top_left.to_f32(), size: (@place_at(@frame) - top_left).to_f32() }
+}
+
+// Returns the share of the remaining way that the view should go in this frame. It slows at the
+// end.
+fn Camera.turn(edit self, seconds: F64) -> F64 {
+  if @turn_left == 0.0 { return 0.0 }
+  had = replace(edit @turn_left, max(@turn_left - seconds, 0.0))
+  1.0 - (@turn_left / had).powi(2)
 }
 
 // The pixels to a meter at which the whole moor just fits.

@@ -79,3 +79,34 @@ test "the dog is always in the picture, however he's sent and it's zoomed" (
     }
   }
 }
+
+test "within a second of a swap the new dog is in the picture, at the same zoom" (
+  width: Side,
+  height: Side,
+  rate: FrameRate,
+  zooms: List<Bool>,
+  start: Point,
+  goal: Point,
+  is_running: Bool,
+) {
+  (frame, seconds) = (vec2(F64(width), F64(height)), 1.0 / F64(rate))
+  var camera = Camera(frame), dog = Dog(start), unspent = 0.0
+  for is_closer in zooms {
+    camera.zoom_by(if is_closer { 4.0 } else { 0.5 })
+  }
+
+  scale = camera.zoom.scale
+  camera.turn_to(start.meters())
+  for frames in 1..=2 * rate {
+    unspent += seconds
+    while unspent >= tick_seconds {
+      dog.step(if is_running { goal } else { start })
+      unspent -= tick_seconds
+    }
+
+    camera.follow_dog(dog, unspent / tick_seconds, seconds)
+    drawn = camera.pixel_of(dog.drawn_at(unspent / tick_seconds))
+    expect camera.zoom.scale == scale
+    if frames >= rate { expect is_near(drawn, drawn.max(vec2(0.0, 0.0)).min(frame)) }
+  }
+}

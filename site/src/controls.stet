@@ -2,7 +2,7 @@
 import extra/gestures
 import ./camera { Camera }
 import ./hand { Hand }
-import ./rules/brace { Brace }
+import ./rules/brace { Brace, each_dog }
 import ./rules/dog { Dog }
 import ./rules/orders { Orders }
 import ./rules/point { Point, Vector }
@@ -11,16 +11,21 @@ pub var lens = Camera()
 pub var orders = Orders()
 var hand = Hand()
 
+// Where each dog was last drawn, in meters.
+pub var places = each_dog(name => name.start.meters())
+
 pub fn reset(frame: Vector) {
   @lens = Camera(frame)
   @orders = Orders()
-  @hand.stop_aiming()
+  @hand = Hand()
+  @places = each_dog(name => name.start.meters())
 }
 
 // Call this on each frame, after its ticks.
-pub fn keep_up(frame: Vector, dog: Dog, progress: F64, seconds: F64, now: F64) {
+pub fn keep_up(frame: Vector, dogs: Brace<Dog>, progress: F64, seconds: F64, now: F64) {
   @lens.resize(frame)
-  @lens.follow_dog(dog, progress, seconds)
+  @places = each_dog(name => dogs.of(name).drawn_at(progress))
+  @lens.follow_dog(dogs.of(@orders.worked), progress, seconds)
   @hand.pass_time(now)
   follow_aim()
 }
@@ -30,6 +35,12 @@ pub fn keep_up(frame: Vector, dog: Dog, progress: F64, seconds: F64, now: F64) {
 pub fn nudge(offset: Vector) {
   @hand.stop_aiming()
   @orders.send(Point.near(@orders.goal().meters() + offset))
+}
+
+pub fn swap() {
+  @orders.swap()
+  @hand.let_go_of_dog()
+  @lens.turn_to(@places.of(@orders.worked))
 }
 
 pub fn bark() { @orders.bark() }
@@ -44,6 +55,7 @@ pub fn press(event: PointerEvent) {
 }
 
 pub fn move(event: PointerEvent) {
+  @hand.reach_for_dog(event, @lens.pixel_of(@places.of(@orders.worked)))
   if @hand.move(event) is some(motion) { @lens.follow(motion) }
   follow_aim()
 }
@@ -53,6 +65,7 @@ pub fn lift(event: PointerEvent) {
   follow_aim()
 }
 
+pub fn is_right_click(event: PointerEvent) -> Bool { @hand.is_right_click(event) }
 pub fn cancel(event: PointerEvent) { @hand.cancel(event) }
 pub fn leave() { @hand.stop_aiming() }
 pub fn turn_wheel(event: PointerEvent) { @lens.follow(gestures.wheel(event, always_zooms: true)) }

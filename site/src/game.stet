@@ -40,6 +40,10 @@ pub fn show_on(canvas: HTMLCanvasElement) { @screen = canvas }
 pub fn take_count() { @open_count = :on_request }
 pub fn carry_on() { @open_count = none }
 
+pub fn swap_dogs() {
+  if @open_count is none { controls.swap() }
+}
+
 pub fn start_next_day() {
   @day_number += 1
   carry_on()
@@ -104,7 +108,7 @@ fn play_while_gpu_lasts(edit today: Day, canvas: HTMLCanvasElement) {
     }
 
     progress = unspent / tick_seconds
-    controls.keep_up(size_of(canvas), today.dogs.cap, progress, seconds, now)
+    controls.keep_up(size_of(canvas), today.dogs, progress, seconds, now)
     graphics.resize_to_display(canvas)
     picture.draw(canvas, controls.lens.view(), today, controls.orders.worked, progress)
   }

@@ -4,7 +4,7 @@ import widgets/shortcuts { Command }
 import ./controls
 import ./game
 
-pub type Order = north | south | west | east | bark | closer | farther | pause
+pub type Order = north | south | west | east | bark | swap | closer | farther | pause
 
 // As a constant, this would keep the claim in app.stet from being proved.
 pub fn commands() -> List<Command<Order>> {
@@ -16,6 +16,7 @@ pub fn commands() -> List<Command<Order>> {
     Command { id: :closer, label: "Zoom in", keys: "z" },
     Command { id: :farther, label: "Zoom out", keys: "x" },
     Command { id: :bark, label: "Bark", keys: "b" },
+    Command { id: :swap, label: "Swap dogs", keys: "s" },
     Command { id: :pause, label: "Pause", keys: "p" },
   ]
 }
@@ -33,6 +34,7 @@ pub fn press(event: KeyEvent) {
     :west => controls.nudge(vec2(-stride, 0.0))
     :east => controls.nudge(vec2(stride, 0.0))
     :bark => controls.bark()
+    :swap => if not event.repeat { game.swap_dogs() }
     :closer => controls.zoom_by(2.0)
     :farther => controls.zoom_by(0.5)
     :pause => game.take_count()

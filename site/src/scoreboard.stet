@@ -3,6 +3,7 @@ import ./game
 import ./picture/dyes
 import ./rules/farms { Farm }
 import ./rules/tally { Count }
+import ./swap_button { SwapButton }
 
 pub view Scoreboard() {
   <footer class="scoreboard">
@@ -13,6 +14,7 @@ pub view Scoreboard() {
     <ul>
       for k, count in game.counts key k { <FarmScore farm={Farm.all[k]} count={count}/> }
     </ul>
+    <SwapButton/>
     <button on.click={game.take_count()}>"Pause"</button>
   </footer>
 }

@@ -15,13 +15,15 @@ pub view Stage() {
   <div class="stage">
     <canvas
       role="img"
-      aria-label="A moor seen from above, with five stone pens and 2,500 sheep. The dog runs to the pointer, and barks at a click."
+      aria-label="A moor seen from above, with five stone pens and 2,500 sheep. The dog that you're working runs to the pointer, and barks at a click. A right click swaps dogs."
       on.mount={game.show_on(element)}
       on.pointerdown={controls.press(event)}
       on.pointermove={controls.move(event)}
       on.pointerup={controls.lift(event)}
       on.pointercancel={controls.cancel(event)}
       on.pointerleave={controls.leave()}
+      on.mousedown={if controls.is_right_click(event) { game.swap_dogs() }}
+      on.contextmenu={event.prevent_default()}
       on.wheel.prevent={controls.turn_wheel(event)}
     ></canvas>
     if game.gpu_state is :ready(_) { <PlaceNames/> }

@@ -1,0 +1,77 @@
+import test_tabs { BrowserTab, css, open_blank_tab, open_tab, role, wait }
+
+with test_tabs
+
+fn offers(tab: BrowserTab, name: Str) -> Bool { tab.texts(css(".swap")) == ["Work {name}"] }
+
+test "S, a right click and the button each swap once, and the button names the other dog" {
+  tab = open_tab("/?ewes=1")
+  expect offers(tab, "Tweed")
+  tab.key_down("s")
+  tab.key_repeat("s")
+  tab.key_up("s")
+  expect offers(tab, "Cap")
+  tab.right_click(css("canvas"))
+  expect offers(tab, "Tweed")
+  tab.click("Work Tweed")
+  expect offers(tab, "Cap")
+  tab.press_in("Work Cap", "enter")
+  expect offers(tab, "Tweed")
+}
+
+test "a tap on the button swaps once, even while another finger rests on the moor" {
+  tab = open_blank_tab()
+  tab.add_touch_screen()
+  tab.visit("/?ewes=1")
+  tab.tap("Work Tweed")
+  wait(1s)
+  expect offers(tab, "Cap")
+
+  tab.finger_down(css("canvas"), 100.0, 300.0)
+  wait(5s)
+  expect offers(tab, "Cap")
+  for (held, name) in [(2s, "Cap"), (80ms, "Tweed")] {
+    tab.finger_down(css(".swap"), 10.0, 10.0, finger: 2)
+    wait(held)
+    tab.finger_up(finger: 2)
+    expect offers(tab, name)
+  }
+
+  tab.finger_up()
+  tab.press_in("Work Tweed", "enter")
+  expect offers(tab, "Cap")
+}
+
+test "nothing swaps while the count is open, and a new day begins with Cap" {
+  tab = open_tab("/?ewes=1")
+  for key in ["s", "p", "s"] { tab.press(key) }
+  expect tab.is_visible("The count so far")
+  tab.click("Keys")
+  expect tab.has_text(css(".shortcuts"), "Swap dogs")
+  tab.click("Carry on")
+  expect offers(tab, "Cap")
+
+  tab.press("p")
+  tab.click("Start a new day")
+  tab.press_in("Start again", "enter")
+  expect tab.texts(role(:timer)) == ["Day 2, 7:00 am"] and offers(tab, "Tweed")
+}
+
+test "the button fits the bar at any width, and stays put when its name changes" {
+  tab = open_tab("/?ewes=1&hour=12")
+  for width in [240, 280, 320, 360, 390, 600, 960, 961, 1000, 1270, 1271, 1920] {
+    tab.resize(width, 700)
+    (bar, button) = (tab.bounding_box(css(".scoreboard")), tab.bounding_box("Work Tweed"))
+    expect not tab.overflows_horizontally(css(".swap"))
+    parts = tab.bounding_boxes(css(".scoreboard > *, .scoreboard hgroup > *"))
+    expect parts.count(part => part.overlaps(button)) == 1
+    for part in parts {
+      expect part.x >= 0.0 and part.x + part.width <= F64(width)
+      expect part.y >= bar.y and part.y + part.height <= 700.0
+    }
+
+    tab.press("s")
+    expect tab.bounding_box("Work Cap") == button
+    tab.press("s")
+  }
+}
