@@ -22,6 +22,36 @@ canvas { position: absolute; width: 100%; height: 100%; touch-action: none; curs
 
 .pen-name { translate: -50% 0; }
 
+.waiting {
+  position: absolute;
+  translate: -50% -50%;
+  aspect-ratio: 1;
+  border: 2px dashed #fff3d0;
+  border-radius: 50%;
+  box-shadow: 0 0 0 1px #1c171280;
+  pointer-events: none;
+}
+
+.dog-sign {
+  position: absolute;
+  padding: 0.15em 0.6em;
+  border-radius: 1em;
+  font: 0.9rem Georgia, serif;
+  white-space: nowrap;
+  color: #fff8e8;
+  background: #17161a;
+  pointer-events: none;
+  user-select: none;
+}
+
+.waiting .dog-sign { top: calc(100% + 4px); color: #1c1712; background: #fff3d0; }
+.waiting.low .dog-sign { top: auto; bottom: calc(100% + 4px); }
+
+/* It has the dog's own colors, and goes over the advice. */
+.marker { z-index: 1; display: flex; align-items: center; gap: 0.3em; border: 2px solid white; }
+.marker-tweed { color: #17161a; background: #d98632; }
+.marker i { display: flex; }
+
 .advice {
   position: absolute;
   top: 0.5rem;

@@ -17,7 +17,11 @@ const turn_seconds = 0.6
 
 // `frame` is the canvas's size, and `dog_at` is where the worked dog was last drawn. `turn_left` is
 // how many seconds the view still has to reach him.
-pub type Camera { frame: Vector, zoom: Zoom, dog_at: Vector, turn_left: F64 = 0.0 }
+pub type Camera { pub readonly frame: Vector, zoom: Zoom, dog_at: Vector, turn_left: F64 = 0.0 }
+
+// The way from the middle of the frame to something outside it. `edge` is where that leaves the
+// frame, as shares of its width and height, and `angle` is in radians clockwise from the east.
+pub data Bearing { edge: Vector, angle: F64 }
 
 // A wide frame starts with the whole moor. In a tall one, such as a phone's, that would be a thin
 // strip, so the moor fills its height.
@@ -77,6 +81,15 @@ pub fn Camera.pixel_of(self, place: Vector) -> Vector {
     zoom.drawn_at(place.x / moor_size.x, @zoom.x, @zoom.scale, @across()),
     zoom.drawn_at(place.y / moor_size.y, @zoom.y, @zoom.scale, @down()),
   )
+}
+
+// This is none for a place that's in view.
+pub fn Camera.bearing_of(self, place: Vector) -> Bearing? {
+  way = @pixel_of(place) - @frame / 2.0
+  share = way / @frame
+  reach = max(share.x.abs(), share.y.abs()) * 2.0
+  if reach <= 1.0 { return none }
+  Bearing { edge: share / reach + 0.5, angle: way.y.atan2(way.x) }
 }
 
 pub fn Camera.view(self) -> Camera2d {

@@ -1,3 +1,4 @@
+import math
 import ./rules/brace { Name }
 import ./rules/pace { tick_seconds }
 import ./rules/point { Point, at }
@@ -108,5 +109,22 @@ test "within a second of a swap the new dog is in the picture, at the same zoom"
     drawn = camera.pixel_of(dog.drawn_at(unspent / tick_seconds))
     expect camera.zoom.scale == scale
     if frames >= rate { expect is_near(drawn, drawn.max(vec2(0.0, 0.0)).min(frame)) }
+  }
+}
+
+test "only a place that's out of view has a bearing, which leads to it" {
+  var camera = Camera(vec2(800.0, 448.0))
+  expect [vec2(0.0, 0.0), vec2(399.9, 223.9)].all(corner => camera.bearing_of(corner) is none)
+
+  // This shows the ground from 150 to 250 m east, and from 84 to 140 m south.
+  camera.zoom_by(4.0)
+  expect camera.bearing_of(vec2(249.0, 85.0)) is none
+  for (place, edge, degrees) in [
+    (vec2(251.0, 112.0), vec2(1.0, 0.5), 0.0),
+    (vec2(200.0, 0.0), vec2(0.5, 0.0), -90.0),
+    (vec2(100.0, 212.0), vec2(0.22, 1.0), 135.0),
+  ] {
+    bearing = camera.bearing_of(place) else panic("it's out of view")
+    expect is_near(bearing.edge, edge) and (bearing.angle * 180.0 / math.pi - degrees).abs() < 0.01
   }
 }

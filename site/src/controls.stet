@@ -14,10 +14,14 @@ var hand = Hand()
 // Where each dog was last drawn, in meters.
 pub var places = each_dog(name => name.start.meters())
 
+// The worked dog has had no order since a swap, or since a pointer moved that he isn't heeding.
+pub var is_waiting = false
+
 pub fn reset(frame: Vector) {
   @lens = Camera(frame)
   @orders = Orders()
   @hand = Hand()
+  @is_waiting = false
   @places = each_dog(name => name.start.meters())
 }
 
@@ -34,16 +38,21 @@ pub fn keep_up(frame: Vector, dogs: Brace<Dog>, progress: F64, seconds: F64, now
 // moves.
 pub fn nudge(offset: Vector) {
   @hand.stop_aiming()
-  @orders.send(Point.near(@orders.goal().meters() + offset))
+  send(Point.near(@orders.goal().meters() + offset))
 }
 
 pub fn swap() {
   @orders.swap()
   @hand.let_go_of_dog()
+  @is_waiting = true
   @lens.turn_to(@places.of(@orders.worked))
 }
 
-pub fn bark() { @orders.bark() }
+pub fn bark() {
+  @orders.bark()
+  @is_waiting = false
+}
+
 pub fn take_barks() -> Brace<Bool> { @orders.take_barks() }
 pub fn zoom_by(scale: F64) { @lens.zoom_by(scale) }
 
@@ -56,6 +65,7 @@ pub fn press(event: PointerEvent) {
 
 pub fn move(event: PointerEvent) {
   @hand.reach_for_dog(event, @lens.pixel_of(@places.of(@orders.worked)))
+  if @hand.is_parked(event) { @is_waiting = true }
   if @hand.move(event) is some(motion) { @lens.follow(motion) }
   follow_aim()
 }
@@ -72,5 +82,10 @@ pub fn turn_wheel(event: PointerEvent) { @lens.follow(gestures.wheel(event, alwa
 
 // As the view slides, the place under the pointer changes.
 fn follow_aim() {
-  if @hand.aim is some(pixel) { @orders.send(Point.near(@lens.place_at(pixel))) }
+  if @hand.aim is some(pixel) { send(Point.near(@lens.place_at(pixel))) }
+}
+
+fn send(goal: Point) {
+  @orders.send(goal)
+  @is_waiting = false
 }

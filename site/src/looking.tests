@@ -10,16 +10,16 @@ import ./rules/point { Point, Vector }
 import ./rules/shepherding { cap_to }
 
 // A GPU that's drawn in software is slow, so the page has few frames, and draws only for `look`.
-fn slow_tab() -> BrowserTab {
+fn slow_tab(width: Int, height: Int) -> BrowserTab {
   tab = open_blank_tab()
   tab.add_gpu()
-  tab.resize(1000, 624)
+  tab.resize(width, height)
   tab.set_frame_rate(5)
   tab
 }
 
-pub fn open_moor(address: Str = "/") -> BrowserTab {
-  tab = slow_tab()
+pub fn open_moor(address: Str = "/", width: Int = 1000, height: Int = 624) -> BrowserTab {
+  tab = slow_tab(width, height)
   tab.visit(address)
   wait(400ms)
   look(tab)
@@ -27,8 +27,8 @@ pub fn open_moor(address: Str = "/") -> BrowserTab {
 }
 
 // This is much quicker, but it skips what's drawn at the start, so a test mustn't `look` at it.
-pub fn open_undrawn_moor(address: Str = "/") -> BrowserTab {
-  tab = slow_tab()
+pub fn open_undrawn_moor(address: Str = "/", width: Int = 1000, height: Int = 624) -> BrowserTab {
+  tab = slow_tab(width, height)
   tab.set_gpu_drawing(false)
   tab.visit(address)
   wait(600ms)
@@ -63,6 +63,19 @@ pub fn dye_of(color: TestColor) -> Farm? {
   if r > max(g, b) + 45 and (g - b).abs() < 15 { return :red }
   if b > max(r, g) + 45 { return :blue }
   if g > r + 35 and g > b { :green } else { none }
+}
+
+// Where a place is drawn at any zoom, going by the hills' names, which are fixed to the ground.
+pub fn pixel_in_view(tab: BrowserTab, place: Point) -> Vector {
+  (first, second) = (Farm.red, Farm.green)
+  origin = middle_of(tab, css(".place-name", text: first.hill))
+  span = middle_of(tab, css(".place-name", text: second.hill)) - origin
+  origin + (first.summit.to(place) + vec2(0.0, 7.0)) * (span.x / first.summit.to(second.summit).x)
+}
+
+pub fn middle_of(tab: BrowserTab, target: Str) -> Vector {
+  box = tab.bounding_box(target)
+  vec2(box.x + box.width / 2.0, box.y + box.height / 2.0)
 }
 
 pub fn send_dog(tab: BrowserTab, place: Point) {

@@ -7,6 +7,7 @@ import ./game
 import ./rules/farms { Farm }
 import ./rules/pens
 import ./scoreboard { Dye }
+import ./signs { DogSigns }
 
 // In a small picture the names shrink to this many meters, or they'd reach other pens.
 const largest_letters = 10.0
@@ -26,7 +27,10 @@ pub view Stage() {
       on.contextmenu={event.prevent_default()}
       on.wheel.prevent={controls.turn_wheel(event)}
     ></canvas>
-    if game.gpu_state is :ready(_) { <PlaceNames/> }
+    if game.gpu_state is :ready(_) {
+      <PlaceNames/>
+      <DogSigns/>
+    }
     <Buttons
       can_zoom_in={controls.lens.can_zoom_in()}
       can_zoom_out={controls.lens.can_zoom_out()}
