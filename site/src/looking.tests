@@ -49,7 +49,10 @@ pub fn pixel_of(tab: BrowserTab, place: Point) -> Vector {
 }
 
 pub fn color_of(tab: BrowserTab, place: Point) -> TestColor {
-  pixel = pixel_of(tab, place)
+  box = tab.bounding_box(css("canvas"))
+
+  // A tall window starts in a close view.
+  pixel = if box.height > box.width { pixel_in_view(tab, place) } else { pixel_of(tab, place) }
   tab.color_at(css("canvas"), pixel.x, pixel.y)
 }
 
