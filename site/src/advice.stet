@@ -3,9 +3,10 @@ import ./controls
 import ./rules/brace { Name }
 
 pub const sayings: List<Text> = [
-  "Point, and the dog will run there. Pen each farm's sheep under its own flags by sunset.",
+  "Point, and the dog will run there. Pen each farm's sheep under its own flags by sunset. Press S to swap dogs.",
   "Frightened sheep crowd together. Get behind a bunch, and walk it to a gate.",
   "Then ease off. As they calm down, each color makes for its own hill, and strangers leave the pen.",
+  "Swap dogs with S, a right click or the button below. Leave one on his feet to hold a flock, while the other fetches.",
   "A sheep only minds a dog that she can see. Keep him behind a wall, or still, to let her pass.",
   "Click or tap to bark. Scroll or pinch to look closer.",
 ]

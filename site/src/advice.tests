@@ -8,9 +8,12 @@ test "the advice waits for the dog to move, and then goes on" with test_tabs {
   tab.set_frame_rate(1)
   wait(15s)
   expect tab.has_text(css(".advice"), "Point, and the dog will run there.")
+  expect tab.has_text(css(".advice"), "Press S to swap dogs.")
   send_dog(tab, at(100.0, 100.0))
   wait(15s)
   expect tab.has_text(css(".advice"), "Frightened sheep crowd together.")
-  wait(50s)
+  wait(24s)
+  expect tab.has_text(css(".advice"), "Swap dogs with S, a right click or the button below.")
+  wait(38s)
   expect tab.count(css(".advice")) == 0
 }
