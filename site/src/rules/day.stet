@@ -84,13 +84,7 @@ pub fn Day.step(edit self, posts: Brace<Post>) {
   claim promises.walls_and_pens_hold(before, @flock.sheep, @moor)
   claim promises.an_unseen_dog_changes_nothing(before, @flock.sheep, @moor, @dogs, @seconds())
   claim promises.a_seen_dog_frightens(before, @flock.sheep, @moor, @dogs)
-  claim promises.two_dogs_frighten_as_the_harder_would(
-    before,
-    @flock.sheep,
-    @moor,
-    @dogs,
-    @seconds(),
-  )
+  claim promises.two_dogs_frighten_as_the_harder_would(before, @flock.sheep, @moor, @dogs)
   claim promises.lambs_follow_their_mothers(before, @flock.sheep, @moor, @seconds())
 
   @ticks += 1

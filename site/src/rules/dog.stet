@@ -31,7 +31,9 @@ pub type Dog {
   still_ticks: Size = ticks_before_lying,
 }
 
-pub fn Dog.new(at: Point, heading: Vector = vec2(1.0, 0.0)) -> Dog { Dog { at, was_at: at, heading } }
+pub fn Dog.new(at: Point, heading: Vector = vec2(1.0, 0.0)) -> Dog {
+  Dog { at, was_at: at, heading }
+}
 
 // Where he's drawn, in meters, as `progress` runs from 0.0 at one tick to 1.0 at the next.
 pub fn Dog.drawn_at(self, progress: F64) -> Vector { @was_at.meters().mix(@at.meters(), progress) }

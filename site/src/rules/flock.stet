@@ -37,7 +37,7 @@ pub fn Flock.step(edit self, moor: Moor, dogs: Brace<Dog>, seconds: F64) {
   claim promises.walls_and_pens_hold(old @sheep, @sheep, moor)
   claim promises.an_unseen_dog_changes_nothing(old @sheep, @sheep, moor, dogs, seconds)
   claim promises.a_seen_dog_frightens(old @sheep, @sheep, moor, dogs)
-  claim promises.two_dogs_frighten_as_the_harder_would(old @sheep, @sheep, moor, dogs, seconds)
+  claim promises.two_dogs_frighten_as_the_harder_would(old @sheep, @sheep, moor, dogs)
   claim promises.lambs_follow_their_mothers(old @sheep, @sheep, moor, seconds)
 
   is_frightened = @sheep.map(one => one.is_frightened())

@@ -4,6 +4,7 @@ import ./brace { Brace }
 import ./crowd
 import ./dog { Dog }
 import ./farms { Farm }
+import ./mind
 import ./moor { Moor }
 import ./sheep { Sheep }
 import ./tracks { Tracks, grid, wear_of }
@@ -86,19 +87,19 @@ pub spec fn a_seen_dog_frightens(
   }
 }
 
+spec fn fear_of(dog: Dog, one: Sheep, moor: Moor) -> Int {
+  mind.next_fear(one.fear, mind.look_for_dog(moor.walls, one.body.at, dog))
+}
+
 // She's just as afraid as the worse of the two would have made her by himself.
 pub spec fn two_dogs_frighten_as_the_harder_would(
   before: [Sheep],
   after: [Sheep],
   moor: Moor,
   dogs: Brace<Dog>,
-  seconds: F64,
 ) -> Bool {
-  every k in 0..before.size {
-    after[k].fear == max(
-      with_only(dogs.cap, before, k, moor, seconds).fear,
-      with_only(dogs.tweed, before, k, moor, seconds).fear,
-    )
+  every k, was in before {
+    after[k].fear == max(fear_of(dogs.cap, was, moor), fear_of(dogs.tweed, was, moor))
   }
 }
 
