@@ -6,25 +6,35 @@ import ./point { Point, Vector }
 import ./sight { Sight }
 import ./walls { stand_between }
 
-// The sums of some sheep's places and velocities.
+// The sums of some sheep's places and velocities. A page would make a new Vector for each sum.
 pub data Bunch {
   weight: F64 = 0.0,
-  places: Vector = vec2(0.0, 0.0),
-  velocities: Vector = vec2(0.0, 0.0),
+  x: F64 = 0.0,
+  y: F64 = 0.0,
+  velocity_x: F64 = 0.0,
+  velocity_y: F64 = 0.0,
 }
 
+pub fn Bunch.middle(self) -> Vector { vec2(@x, @y) / @weight }
+pub fn Bunch.flow(self) -> Vector { vec2(@velocity_x, @velocity_y) / @weight }
+
 fn Bunch.and_one(self, body: Body) -> Bunch {
+  place = body.at.meters()
   Bunch {
     weight: @weight + 1.0,
-    places: @places + body.at.meters(),
-    velocities: @velocities + body.velocity,
+    x: @x + place.x,
+    y: @y + place.y,
+    velocity_x: @velocity_x + body.velocity.x,
+    velocity_y: @velocity_y + body.velocity.y,
   }
 }
 
 pub fn Bunch.add(edit self, other: Bunch, share: F64) {
   @weight += other.weight * share
-  @places += other.places * share
-  @velocities += other.velocities * share
+  @x += other.x * share
+  @y += other.y * share
+  @velocity_x += other.velocity_x * share
+  @velocity_y += other.velocity_y * share
 }
 
 spec fn bunch_of(bodies: [Body]) -> Bunch {

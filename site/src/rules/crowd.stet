@@ -6,12 +6,12 @@ import ./bunch { Bunch, Group }
 import ./cells { Cells }
 import ./farms { Farm }
 import ./pens
-import ./point { Point, Vector }
+import ./point { Easting, Point, Southing, Vector }
 import ./sight { Sight }
 import ./walls { stand_between }
 
 // A calm sheep likes this many meters between herself and the next.
-const elbow_room = 3.0
+const elbow_room = 3
 
 // A frightened one heeds the others who are within about this many meters.
 const flock_reach = 13.0
@@ -28,37 +28,60 @@ pub data Company {
   flow: Vector = vec2(0.0, 0.0),
 }
 
+// A sheep's `shove` and `elbow` as they're added up. A page would make a new Vector for each sum.
+data Press { shove_x: F64 = 0.0, shove_y: F64 = 0.0, elbow_x: F64 = 0.0, elbow_y: F64 = 0.0 }
+
+inline fn Press.add(edit self, away: Vector, shove: F64, elbow: F64) {
+  @shove_x += away.x * shove
+  @shove_y += away.y * shove
+  @elbow_x += away.x * elbow
+  @elbow_y += away.y * elbow
+}
+
 // A calm sheep has no use for `to_middle` and `flow`, and they're slow to work out. So only those
 // who are already frightened get them.
 pub fn company_of(bodies: [Body], is_frightened: [Bool], sight: Sight) -> List<Company> {
   claim result.size == bodies.size
 
-  var company = List.filled(bodies.size, Company {})
-  feel_neighbors(bodies, sight, edit company)
+  var presses = List.filled(bodies.size, Press {})
+  feel_neighbors(bodies, sight, edit presses)
+  var company = presses.map(press => Company {
+    shove: vec2(press.shove_x, press.shove_y),
+    elbow: vec2(press.elbow_x, press.elbow_y),
+  })
+
   feel_flock(bodies, is_frightened, sight, edit company)
   company
 }
 
+// A sheep's place, and the sheep before her in her cell. These lie close together in memory.
+data Link { x: Easting, y: Southing, earlier: i32 }
+
 // Each sheep meets those who were put on the grid before her, so each pair meets once. The sheep in
 // a cell form a chain, which starts at `latest` and ends at -1.
-fn feel_neighbors(bodies: [Body], sight: Sight, edit company: [Company]) {
-  var latest = List.filled(fine.count(), i32(-1)), earlier = List.filled(bodies.size, i32(-1))
+fn feel_neighbors(bodies: [Body], sight: Sight, edit presses: [Press]) {
+  var latest = List.filled(fine.count(), i32(-1)), links = List<Link>()
   for one, body in bodies {
     fine.each_around(body.at, cell => {
       var other = latest[cell]
       while other >= 0 {
-        press_apart(bodies, sight, edit company, one, other)
-        other = earlier[other]
+        Link { x, y, earlier } = links[other]
+        if body.at.is_within(elbow_room, Point { x, y }) {
+          press_apart(bodies, sight, edit presses, one, other)
+        }
+
+        other = earlier
       }
     })
 
-    earlier[one] = replace(edit latest[fine.index_of(body.at)], i32(one))
+    earlier = replace(edit latest[fine.index_of(body.at)], i32(one))
+    links.push(Link { x: body.at.x, y: body.at.y, earlier })
   }
 }
 
-fn press_apart(bodies: [Body], sight: Sight, edit company: [Company], one: Size, other: Size) {
+fn press_apart(bodies: [Body], sight: Sight, edit presses: [Press], one: Size, other: Size) {
   claim if stand_between(sight.walls, bodies[one].at, bodies[other].at) {
-    identical(company, old company)
+    identical(presses, old presses)
   }
 
   offset = bodies[other].at.to(bodies[one].at)
@@ -68,12 +91,10 @@ fn press_apart(bodies: [Body], sight: Sight, edit company: [Company], one: Size,
   // Two sheep on the very same spot have to part one way or another.
   distance = offset.length()
   away = if distance > 0.0 { offset / distance } else { vec2(1.0, 0.0) }
-  shove = away * max(bodies[one].radius + bodies[other].radius - distance, 0.0)
-  elbow = away * (1.0 - distance / elbow_room)
-  company[one].shove += shove
-  company[one].elbow += elbow
-  company[other].shove -= shove
-  company[other].elbow -= elbow
+  shove = max(bodies[one].radius + bodies[other].radius - distance, 0.0)
+  elbow = 1.0 - distance / elbow_room
+  presses[one].add(away, shove, elbow)
+  presses[other].add(away, -shove, -elbow)
 }
 
 // Those on the hill are one flock, and those in each pen are another, or they'd draw each other
@@ -116,8 +137,8 @@ fn draw_together(
 
     // She counts herself, unless she's been put right on top of a wall.
     if nearby.weight == 0.0 { continue }
-    company[k].to_middle = nearby.places / nearby.weight - bodies[k].at.meters()
-    company[k].flow = nearby.velocities / nearby.weight
+    company[k].to_middle = nearby.middle() - bodies[k].at.meters()
+    company[k].flow = nearby.flow()
   }
 }
 
@@ -127,7 +148,7 @@ fn bunch_around(groups: [Group?], sight: Sight, all_see_all: Bool, place: Point)
     group = groups[cell] else return
     seen = if all_see_all { group.whole } else { group.seen_from(place, sight) }
     if seen.weight == 0.0 { return }
-    distance = (seen.places / seen.weight - place.meters()).length()
+    distance = (seen.middle() - place.meters()).length()
     nearby.add(seen, max(1.0 - (distance / flock_reach).powi(2), 0.0))
   })
 

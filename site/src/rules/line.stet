@@ -72,6 +72,15 @@ fn are_apart(a: Int, b: Int, c: Int, d: Int) -> Bool {
   if a < c { a < d and b < c and b < d } else { c < a and c < b and d < a and d < b }
 }
 
+pub fn Line.may_enter(self, area: Bounds) -> Bool {
+  claim if area.left <= area.right and area.top <= area.bottom {
+    result == @bounds().overlaps(area)
+  }
+
+  not are_apart(@from.x, @to.x, area.left, area.right)
+    and not are_apart(@from.y, @to.y, area.top, area.bottom)
+}
+
 // Lines that only touch count as meeting, so nothing slips through the joint between two of them.
 pub fn Line.meets(self, other: Line) -> Bool {
   not are_apart(@from.x, @to.x, other.from.x, other.to.x)

@@ -18,13 +18,15 @@ const outer_radius = 22
 // Each pen's wall, with its gate shut.
 const rings: List<List<Wall>> = Farm.all.map(farm => ring_of(farm))
 
+const gateways: List<Point> = Farm.all.map(farm => outside_gate(farm, 4.0))
+
 // A pen is its round floor, and the strip between that and its wall.
 pub fn holds(farm: Farm, place: Point) -> Bool {
   if not place.is_within(outer_radius, farm.pen) { return false }
   place.is_within(floor_radius, farm.pen) or walls.is_clear(rings[Int(farm)], farm.pen, place)
 }
 
-pub fn is_at_gate(farm: Farm, place: Point) -> Bool { place.is_within(9, outside_gate(farm, 4.0)) }
+pub fn is_at_gate(farm: Farm, place: Point) -> Bool { place.is_within(9, gateways[Int(farm)]) }
 
 // The farm whose pen this place is in, or none if it's out on the hill.
 pub fn pen_at(place: Point) -> Farm? {

@@ -86,7 +86,7 @@ pub fn each_stretch_near(walls: [Wall], place: Point, reach: F64, visit: fn(Line
   for wall in walls {
     if not wall.bounds.overlaps(around) { continue }
     for stretch in wall.stretches {
-      if stretch.bounds().overlaps(around) { visit(stretch) }
+      if stretch.may_enter(around) { visit(stretch) }
     }
   }
 }
