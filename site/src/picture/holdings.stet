@@ -3,7 +3,7 @@
 import gpu
 import graphics { RenderPass }
 import math { pi }
-import shading { Quad, Rgb, Rgba, Vec2, direction, fract, mix, smoothstep, step }
+import shading { Quad, Rgb, Rgba, Vec2, direction, fract, mix, smoothstep, srgb, step }
 import ../rules/farms { Farm }
 import ../rules/pens { gate_spread, wall_radius }
 import ../rules/steering { slope_radius }
@@ -16,6 +16,9 @@ import ./terrain { Terrain }
 const contour_meters = 2.5
 const ring_radius = wall_radius + 2.2
 
+// The purple dye is too like the heather that it would be drawn on.
+const lilac = srgb(0xf5a8ff)
+
 // `gathered` is the share of its sheep that are in its pen.
 pub data Holding { summit: Vec2, pen: Vec2, gate: Vec2, dye: Rgb, gathered: F32 }
 
@@ -24,7 +27,7 @@ pub fn Holding.of(farm: Farm, count: Count) -> Holding {
     summit: farm.summit.meters().to_f32(),
     pen: farm.pen.meters().to_f32(),
     gate: direction(F32(farm.gate_angle)),
-    dye: dyes.of(farm),
+    dye: if farm == :purple { lilac } else { dyes.of(farm) },
     gathered: F32(count.penned) / F32(count.total()),
   }
 }
