@@ -28,4 +28,8 @@ test "by day and by night, one dog is black and one is tan, and the worked one h
     rim = brightness(color_of(tab, Point { ..place, y: place.y + 9500 }))
     expect rim > brightness(color_of(tab, Point { ..place, y: place.y + 10_800 })) + 12
   }
+
+  tab.press("s")
+  look(tab)
+  expect is_ringed(tab, tweed) and not is_ringed(tab, cap)
 }
