@@ -2,7 +2,7 @@
 
 Five farms share one moor, and their 2,500 sheep are mingled all over it. You have two dogs, and twelve minutes from sunrise to sunset, to get each farm's 500 into the stone pen that flies its color. Frightened sheep crowd together, and calm ones make for the hill where they were raised. So press a mixed flock and then ease off, and it unravels into streams of one color. Their tracks stay in the heather all day.
 
-- **Point,** or use the arrow keys, to send the dog. The pale ground round him is where a sheep would see him and mind him. Keep him still and he lies down, which eases the pressure.
+- **Point,** or use the arrow keys, to send the dog that you're working, who has a ring round him. The pale ground round each dog is where a sheep would see him and mind him. Keep him still and he lies down, which eases the pressure.
 - **Click,** tap or press B to bark. A tap is a finger or a pen that stays in place and is lifted within 300 ms. One that rests or drags sends him quietly.
 - **Swap** dogs with S, a right click on the moor, or the button in the bar, which names the dog that it gives you.
 - **Scroll,** pinch or press Z and X to zoom. A close view follows the dog that you're working. Two fingers only move the view, and never send him.
@@ -12,12 +12,12 @@ Cap is black and white, and Tweed is tan and white and just as able. Each day be
 
 - **The dog that you leave** stays lying if he was lying. Otherwise he finishes any bark, runs on to where he was last sent, and stays on his feet there, minded from as far off as a walking dog.
 - **The dog that you take up** keeps that post, and is shown to be waiting, until your first order. An arrow, B, or a new press of a finger or a pen is an order at once, and arrows count from his own post.
-- **A mouse or a hovering pen** steers nobody after a swap until it moves to within 40 pixels of him. A click also takes him up, and sends him with no bark.
-- **A finger or a pen that was down at the swap** gives no more orders, and lifting it is no bark. A long press never swaps.
+- **A mouse or a hovering pen** steers nobody after a swap until it moves to within 40 pixels of him. A click also takes him up, and sends him with no bark. An arrow, B or a finger doesn't wake the mouse, so if it then moves farther off than that, he's shown to be waiting again.
+- **A finger or a pen that was down at the swap** gives no more orders, and lifting it is no bark. It makes no pinch with a new finger, though a pinch that was under way goes on. A long press never swaps, and nor does holding S swap twice.
 - **A close view** has the worked dog in sight within a second of a swap, at the same zoom. While the other is out of view, a marker at the edge names him and points to him. Clicks and taps go through it.
-- **A sheep who minds both dogs** is as frightened as the harder pressure alone would make her. She flees from both at once, giving way more to the one who presses harder. If they balance she runs from neither, and still crowds. It makes no difference to her which one you're working.
+- **A sheep who minds both dogs** is as frightened as the harder pressure alone would make her. She flees from both at once, giving way more to the one who presses harder. If they balance she runs from neither, and still crowds. Two never send her faster than the harder would alone. It makes no difference to her which one you're working.
 
-Each pen's name hangs just south of it, with its farm's color, and off its floor and gateway at any zoom. At any width, the bar under the moor has each farm's penned figure under its name and color, and labelled.
+Each pen's name hangs just south of it, with its farm's color, and off its floor and gateway at any zoom. Ling Cote's contours and ring are lilac, since its dye is too like the heather. At any width, the bar under the moor has each farm's penned figure under its name and color, and labelled.
 
 One sheep in twelve cuts a rut, so that the lines don't run together into mud. The others leave faint prints, which show on grass in a close view, though hardly in heather and not from far off.
 
@@ -35,36 +35,38 @@ It's written in Stet, and needs a browser that has WebGPU.
 
 ## The rules
 
-What's proved of a tick is claimed by `Day.step`, which is what the page calls, with the day's own walls and the dog where he now stands. Those claims are spelled out in rules/promises.stet. A bark is proved to change only the dog.
+What's proved of a tick is claimed by `Day.step`, which is what the page calls, with the day's own walls and the dogs where they now stand. Those about the sheep are spelled out in rules/promises.stet. A bark is proved to change only the dog who gives it.
 
 | Rule | Proved | Only tested |
 |-|-|-|
 | Every sheep is counted once, on the hill or in a pen, under its own farm. | Each farm's count has exactly its own sheep: on the hill, in its pen, or astray in another's. It's never out of date, and in a full flock it comes to 500 all day. No tick adds a sheep, loses one or changes her farm. The moor is called clear just when every sheep is in her own pen. | That the ground which counts as a pen reaches right up to its wall and no farther, so that a sheep who's crushed against it is counted in. That the page shows those counts. |
-| A sheep reacts only to a dog it can see past the walls. | If he's behind a wall or out of reach, she does in that tick exactly what she'd do on a moor with no dog, so she neither flees nor grows more afraid. Otherwise she's frightened, and chooses to flee from where he stands, unless she's a lamb that can see its mother. | That this choice takes her away from him. That she feels nothing of sheep who are behind a wall (see below). |
-| A lamb that can see its mother follows her before anyone else. | It chooses to follow her just when no wall is between them, at any distance, and then the dog makes no difference to its step. Its mother is a ewe of its own farm. | That this choice takes it to her, and keeps it with her as she runs in a driven crowd. |
+| A sheep reacts only to a dog it can see past the walls. | If a dog is behind a wall or out of reach, she does in that tick exactly what she'd do on a moor without him, even as she flees from the other. If both are, she neither flees nor grows more afraid. Otherwise she's frightened, and chooses to flee from where each one that she minds stands, unless she's a lamb that can see its mother. | That this choice takes her away from him, by the same steps as when there was one dog. That she feels nothing of sheep who are behind a wall (see below). |
+| Two dogs frighten her as the harder would. | Her fear is the greater of the two that each dog's pressure would give her. | That she gives way more to the harder, stays and crowds where they balance, and takes the same steps with the dogs changed over. |
+| An order reaches only the dog that's worked, and the other keeps his post. | Sending a dog or calling for a bark changes nothing that the other has been told. A swap moves neither post, and the dog who isn't worked always holds his. In a tick each dog goes by his own post alone, and one who holds it on his feet doesn't lie down. | That the page passes those posts and barks to the right dogs. That a dog reaches his post and stays there, and that one who's left lying stays lying. Which presses and moves are orders after a swap, and that nothing swaps while the count is open. |
+| A lamb that can see its mother follows her before anyone else. | It chooses to follow her just when no wall is between them, at any distance, and then neither dog makes any difference to its step. Its mother is a ewe of its own farm. | That this choice takes it to her, and keeps it with her as she runs in a driven crowd. |
 | Walls and pens hold. | No sheep's step crosses a wall, and no ewe leaves her own pen. | That the boundary has no gap, and that a pen's only gap is its gate. |
 | Tracks stay. | A sheep who steps onto new ground marks it, though the mark may be too faint to see. No tick makes any ground less worn, or marks ground that has no sheep on it. | That some cut ruts deep enough to see, and that the ruts are drawn where they are. That the others' prints show on grass in a close view, and the ground beside them is unchanged. |
 | No click or tap that's meant for the dog loses the day. | No part of the page calls for a new day unless it has just asked, and the answer was yes. | That the day's loop starts over for nothing else. That a stray click can't give that answer: the count ignores its first second, a double click or tap only asks, and in windows from 320 by 290 up, the answer isn't drawn over the button that asks as the count opens. |
 | A finger or a pen that rests or drags never makes him bark. | | All of it. |
 
-A sheep who can't see the dog may still be jostled by neighbors who can, and while she's frightened she runs with them, but only if she can see those neighbors. An earlier fright takes up to five seconds to wear off, and for 35 more she hurries home without grazing. Only walls block her view, and hills, trees and mist don't.
+A sheep who can't see a dog may still be jostled by neighbors who can, and while she's frightened she runs with them, but only if she can see those neighbors. An earlier fright takes up to five seconds to wear off, and for 35 more she hurries home without grazing. Only walls block her view, and hills, trees and mist don't.
 
 Where the proofs stop:
 - **Sight** is proved both ways: a wall is found to be in the way just when it has a point in common with the line of sight.
 - **Neighbors.** It's proved that two sheep don't push each other through a wall, and that of those in one square of the moor, a sheep heeds just the ones that she can see. In a pen she heeds them all, after a check on each tick which is proved to fail if a wall is between any two of its sheep. Sorting the sheep by pen and adding those up into all that she feels are only tested, against the same flock with the hidden ones, and those on the other side of a gate, taken away.
-- **Motion.** Sheep who never moved would keep every claim, so all steering is only tested, and so is the dog's. So is which square of ground a place is in.
+- **Motion.** Sheep who never moved would keep every claim, so all steering is only tested, and so is the dogs'. So is which square of ground a place is in.
 - **Fear.** A dog who reached nobody would keep every claim too. How far he reaches, and how soon a fright wears off, are only tested.
 - **Panics.** The claims are about calls that return. An index or a sum that isn't proved safe is checked at run time.
-- **The page.** That it steps the day, obeys the player and keeps the dog in view is only tested. Nothing about the picture is proved.
+- **The page.** That it steps the day, obeys the player keeps the worked dog in view and marks the other is only tested. No test can see the browser's own menu, so none checks that a right click opens none. Nothing about the picture is proved.
 
-It's also only tested that frightened sheep bunch on the hill and in a pen, that calm ones sort themselves, leave a stranger's pen and find their way home, and that a scripted dog can pen all 2,500 by sunset on each of the first two days. Page tests look in the picture for the ground, walls, shadows, ewes, lambs, dog, bark, tracks, flags, shepherds, trees and geese, read the page's text, and measure where the pens' names and the bar's figures stand. It has only been drawn on a software GPU, so its frame rate on a real one hasn't been measured.
+It's also only tested that frightened sheep bunch on the hill and in a pen, that calm ones sort themselves, leave a stranger's pen and find their way home, that a dog who's left on his feet behind a flock pens it, and that a scripted player who never swaps can pen all 2,500 by sunset on each of the first two days. Page tests look in the picture for the ground, walls, shadows, ewes, lambs, both dogs, bark, tracks, contours, rings, flags, shepherds, trees and geese, read the page's text, and measure where the pens' names and the bar's figures stand. It has only been drawn on a software GPU, so its frame rate on a real one hasn't been measured.
 
 ## The code
 
 It's all in site/src.
 
-- **rules/** is the world, which moves on the CPU twenty times a second. Start with day.stet, and then read promises.stet, flock.stet, sheep.stet and mind.stet. Places are whole millimeters, so that sight is exact.
+- **rules/** is the world, which moves on the CPU twenty times a second. Start with day.stet, and then read promises.stet, flock.stet, sheep.stet and mind.stet. orders.stet has what each dog has been told. Places are whole millimeters, so that sight is exact.
 - **picture/** draws a day, starting from scene.stet. There are no images: each shape is cut out of a quad by its shader.
-- The files beside them are the page. game.stet has its loop, hand.stet tells a click, a tap, a drag and a pinch apart, and shield.stet keeps stray clicks off the count.
+- The files beside them are the page. game.stet has its loop, hand.stet tells a click, a tap, a drag and a pinch apart, signs.stet has the marker and the waiting sign, and shield.stet keeps stray clicks off the count.
 
-The page uses Stet's look, dialog, toasts, shortcuts, data_table and gestures, and zoomable's rules and buttons. It leaves out the `Zoomable` frame, since that pans on a drag and on the arrow keys, which here send the dog. The bar under the moor is a plain list and not a data_table, since it's one strip of five live figures. The full count is a data_table.
+The page uses Stet's look, dialog, toasts, shortcuts, data_table and gestures, and zoomable's rules and buttons. It leaves out the `Zoomable` frame, since that pans on a drag and on the arrow keys, which here send the dog. The bar under the moor is a plain list and not a data_table, since it's one strip of five live figures. The full count is a data_table. The marker and the waiting sign aren't floating Panels, since those keep to the window and would stray over the bar.
