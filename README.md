@@ -17,7 +17,14 @@ Cap is black and white, and Tweed is tan and white and just as able. Each day be
 - **A close view** has the worked dog in sight within a second of a swap, at the same zoom. While the other is out of view, a marker at the edge names him and points to him. Clicks and taps go through it.
 - **A sheep who minds both dogs** is as frightened as the harder pressure alone would make her. She flees from both at once, giving way more to the one who presses harder. If they balance she runs from neither, and still crowds. Two never send her faster than the harder would alone. It makes no difference to her which one you're working.
 
-Each pen's name hangs just south of it, with its farm's color, and off its floor and gateway at any zoom. Ling Cote's contours and ring are lilac, since its dye is too like the heather. At any width, the bar under the moor has each farm's penned figure under its name and color, and labelled.
+A calm sheep who's standing watches a dog who's within 50 m, which warns you that you're getting close. Standing is going slower than 0.3 m a second. It goes for ewes and lambs, on the hill or in a pen, and for either dog, lying or on his feet.
+
+- **She has to see him.** A dog behind a wall isn't watched, so a penned sheep watches only one who's in the pen or in line with its gate. If she could watch either, she watches the nearer, and Cap in a tie.
+- **She stops sweeping her head,** turns on the spot to face him within a second, and goes on turning as he moves. Nobody turns while the count is open.
+- **Once she walks on,** takes fright or has no dog to watch, she's back within a second to how she'd have looked anyway.
+- **It's only a look.** It changes no step, fear, count or track.
+
+Each pen's name hangs just south of it, with its farm's color, and off its floor and gateway at any zoom. Ling Cote's contours and ring are lilac, since its dye is too like the heather. Raddle Pike's and Blea Fell's contours are a brighter red and blue than their dyes, so that they show on heather and on grass. At any width, the bar under the moor has each farm's penned figure under its name and color, and labelled.
 
 One sheep in twelve cuts a rut, so that the lines don't run together into mud. The others leave faint prints, which show on grass in a close view, though hardly in heather and not from far off.
 
