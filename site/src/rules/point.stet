@@ -36,6 +36,12 @@ pub fn Point.is_within(self, meters: u8, other: Point) -> Bool {
   across * across + down * down <= reach * reach
 }
 
+// The square of the distance, in millimeters, which is exact.
+pub fn Point.square_to(self, other: Point) -> Int {
+  (across, down) = (other.x - @x, other.y - @y)
+  across * across + down * down
+}
+
 // The vector of length 1 at this angle, in radians clockwise from the east.
 pub fn direction(angle: F64) -> Vector { vec2(angle.cos(), angle.sin()) }
 
