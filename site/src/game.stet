@@ -11,6 +11,7 @@ import ./rules/brace { Name }
 import ./rules/dawn { EweCount }
 import ./rules/day { Day, Hour, Phase }
 import ./rules/farms { Farm }
+import ./rules/looks { Looks }
 import ./rules/pace { tick_seconds }
 import ./rules/point { Vector }
 import ./rules/tally { Count }
@@ -70,14 +71,14 @@ task play {
   run while @screen is some(canvas)
   restart on @day_number
 
-  var today = new_day()
+  var today = new_day(), looks = Looks(today.flock.sheep)
   @announced_phases = Set.of([today.phase()])
   @finished_farms = Set()
   report(today)
   controls.reset(size_of(canvas))
   loop {
     _ = await Window.next_frame()
-    if @gpu_state is :ready(_) { await play_while_gpu_lasts(edit today, canvas) }
+    if @gpu_state is :ready(_) { await play_while_gpu_lasts(edit today, edit looks, canvas) }
   }
 }
 
@@ -90,7 +91,7 @@ fn new_day() -> Day {
 
 fn number_in_address(name: Str) -> Int? { (try router.query(name)).to_int() }
 
-fn play_while_gpu_lasts(edit today: Day, canvas: HTMLCanvasElement) {
+fn play_while_gpu_lasts(edit today: Day, edit looks: Looks, canvas: HTMLCanvasElement) {
   first_gpu = @gpu_state
   var picture = Scene(today), last_frame = await Window.next_frame()
 
@@ -104,13 +105,14 @@ fn play_while_gpu_lasts(edit today: Day, canvas: HTMLCanvasElement) {
     unspent += seconds
     while unspent >= tick_seconds {
       tick(edit today)
+      looks.step(today.flock.sheep, today.moor.walls, today.dogs)
       unspent -= tick_seconds
     }
 
     progress = unspent / tick_seconds
     controls.keep_up(size_of(canvas), today.dogs, progress, seconds, now)
     graphics.resize_to_display(canvas)
-    picture.draw(canvas, controls.lens.view(), today, controls.orders.worked, progress)
+    picture.draw(canvas, controls.lens.view(), today, looks, controls.orders.worked, progress)
   }
 }
 

@@ -4,6 +4,7 @@ import graphics { RenderPass }
 import shading {
   Quad, Rgb, Rgba, Vec2, direction, noise, saturate, sin, smoothstep, srgb, transparent, vec2,
 }
+import ../rules/looks { Look, Pose }
 import ../rules/sheep { Sheep }
 import ./dyes
 import ./light { Light }
@@ -19,16 +20,18 @@ const horn = srgb(0xb09a70)
 // 1.0, and `gaze` is the way that her head is turned from straight ahead.
 pub data Fleece { at: Vec2, heading: Vec2, gaze: Vec2, size: F32, swing: F32, quirk: F32, dye: Rgb }
 
-pub fn Fleece.of(sheep: Sheep, progress: F64, time: F32) -> Fleece {
+pub fn Fleece.of(sheep: Sheep, look: Look?, progress: F64, time: F32) -> Fleece {
   (body, quirk) = (sheep.body, F32(sheep.birth.quirk))
   moving = saturate(F32(body.velocity.length()) - 0.2)
   swing = sin(F32(body.walked) * 3.2) * moving
+  pose = look?.pose_at(progress) else Pose { facing: body.heading, attention: 0.0 }
 
   // A grazing sheep sweeps her head from side to side, and a running lamb bounces.
+  sweep = sin(time * (0.6 + quirk) + quirk * 90) * 0.6 * (1 - moving) + swing * 0.1
   Fleece {
     at: body.was_at.meters().mix(body.at.meters(), progress).to_f32(),
-    heading: body.heading.to_f32(),
-    gaze: direction(sin(time * (0.6 + quirk) + quirk * 90) * 0.6 * (1 - moving) + swing * 0.1),
+    heading: pose.facing.to_f32(),
+    gaze: direction(sweep * (1 - F32(pose.attention))),
     size: if sheep.is_lamb() { 0.64 + swing * 0.05 } else { 0.95 + quirk * 0.12 },
     swing,
     quirk,

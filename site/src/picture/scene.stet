@@ -5,6 +5,7 @@ import graphics { Frame, RenderPass, Texture }
 import shading { Camera2d, black, transparent }
 import ../rules/brace { Brace, Name, each_dog }
 import ../rules/day { Day }
+import ../rules/looks { Looks }
 import ../rules/pace { tick_seconds }
 import ./collie { Collie }
 import ./flags
@@ -53,6 +54,7 @@ pub fn Scene.draw(
   canvas: HTMLCanvasElement,
   view: Camera2d,
   day: Day,
+  looks: Looks,
   worked: Name,
   progress: F64,
 ) {
@@ -68,7 +70,10 @@ pub fn Scene.draw(
   light = Light(edit frame, sky, view, @terrain)
   collies = each_dog(name => Collie.of(name, day.dogs.of(name), day.moor.walls, progress, light))
   figures = Figures {
-    flock: day.flock.sheep.map(sheep => Fleece.of(sheep, progress, sky.time)),
+    flock: List.filled_by(
+      day.flock.sheep.size,
+      k => Fleece.of(day.flock.sheep[k], looks.each[k], progress, sky.time),
+    ),
     worked_dog: collies.of(worked),
     other_dog: collies.of(worked.other()),
     people: shepherds.watching(collies.of(worked).at),
