@@ -20,7 +20,7 @@ Cap is black and white, and Tweed is tan and white and just as able. Each day be
 A calm sheep who's standing watches a dog who's within 50 m, which warns you that you're getting close. Standing is going slower than 0.3 m a second. It goes for ewes and lambs, on the hill or in a pen, and for either dog, lying or on his feet.
 
 - **She has to see him.** A dog behind a wall isn't watched, so a penned sheep watches only one who's in the pen or in line with its gate. If she could watch either, she watches the nearer, and Cap in a tie.
-- **She stops sweeping her head,** turns on the spot to face him within a second, and goes on turning as he moves. Nobody turns while the count is open.
+- **She stops sweeping her head and lifts it,** so that her black face shows against her pale chest, even by night. She turns on the spot to face him within a second, and goes on turning as he moves. Nobody turns while the count is open.
 - **Once she walks on,** takes fright or has no dog to watch, she's back within a second to how she'd have looked anyway.
 - **It's only a look.** It changes no step, fear, count or track.
 

@@ -17,21 +17,33 @@ const face = srgb(0x26211f)
 const horn = srgb(0xb09a70)
 
 // `size` is 1.0 for a middling ewe. `swing` is how far her legs are from standing, from -1.0 to
-// 1.0, and `gaze` is the way that her head is turned from straight ahead.
-pub data Fleece { at: Vec2, heading: Vec2, gaze: Vec2, size: F32, swing: F32, quirk: F32, dye: Rgb }
+// 1.0, and `gaze` is the way that her head is turned from straight ahead. `lift` is how far
+// she has raised it to watch a dog, from 0.0 to 1.0.
+pub data Fleece {
+  at: Vec2,
+  heading: Vec2,
+  gaze: Vec2,
+  lift: F32,
+  size: F32,
+  swing: F32,
+  quirk: F32,
+  dye: Rgb,
+}
 
 pub fn Fleece.of(sheep: Sheep, look: Look?, progress: F64, time: F32) -> Fleece {
   (body, quirk) = (sheep.body, F32(sheep.birth.quirk))
   moving = saturate(F32(body.velocity.length()) - 0.2)
   swing = sin(F32(body.walked) * 3.2) * moving
   pose = look?.pose_at(progress) else Pose { facing: body.heading, attention: 0.0 }
+  lift = F32(pose.attention)
 
   // A grazing sheep sweeps her head from side to side, and a running lamb bounces.
   sweep = sin(time * (0.6 + quirk) + quirk * 90) * 0.6 * (1 - moving) + swing * 0.1
   Fleece {
     at: body.was_at.meters().mix(body.at.meters(), progress).to_f32(),
     heading: pose.facing.to_f32(),
-    gaze: direction(sweep * (1 - F32(pose.attention))),
+    gaze: direction(sweep * (1 - lift)),
+    lift,
     size: if sheep.is_lamb() { 0.64 + swing * 0.05 } else { 0.95 + quirk * 0.12 },
     swing,
     quirk,
@@ -59,7 +71,14 @@ fn Fleece.color_at(self, place: Vec2, light: Light) -> Rgba {
   var paint = shapes.Paint { pixel: light.pixel / @size }
   @paint_legs(edit paint, spot)
   @paint_wool(edit paint, spot)
-  paint_head(edit paint, shapes.facing(spot - vec2(0.85, 0), @gaze))
+
+  // A lifted head is nearer to us, and has her chest under it, which shows it up on dark ground.
+  head = shapes.facing(spot - vec2(0.85 - @lift * 0.35, 0), @gaze) / (1 + @lift * 0.4)
+  if @lift > 0 {
+    paint.add(oval(spot - vec2(0.95, 0), vec2(0.85, 0.66) * @lift), clean_wool)
+  }
+
+  paint_head(edit paint, head)
 
   // Wool scatters light, so a sheep is never as dark as the ground beside her.
   paint.lit_by(
