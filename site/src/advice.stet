@@ -2,8 +2,9 @@
 import ./controls
 import ./rules/brace { Name }
 
-pub const sayings: List<Text> = [
-  "Point, and the dog will run there. Pen each farm's sheep under its own flags by sunset. Press S to swap dogs.",
+// The first names the swap button as it's now labelled.
+live sayings: List<Text> = [
+  "Point, and the dog will run there. Pen each farm's sheep under its own flags by sunset. Press S or the “Work {controls.orders.worked.other().title}” button to swap dogs.",
   "Frightened sheep crowd together. Get behind a bunch, and walk it to a gate.",
   "Then ease off. As they calm down, each color makes for its own hill, and strangers leave the pen.",
   "Swap dogs with S, a right click or the button below. Leave one on his feet to hold a flock, while the other fetches.",
@@ -16,11 +17,11 @@ pub view Advice() {
 
   task move_on {
     while Name.all.all(name => controls.orders.posts.of(name).at == name.start) { await sleep(1s) }
-    while @said < sayings.size {
+    while @said < @sayings.size {
       await sleep(12s)
       @said += 1
     }
   }
 
-  if sayings.get(@said) is some(saying) { <p class="advice" role="status">{saying}</p> }
+  if @sayings.get(@said) is some(saying) { <p class="advice" role="status">{saying}</p> }
 }
