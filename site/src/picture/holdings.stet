@@ -19,8 +19,16 @@ const ring_radius = wall_radius + 2.2
 // The purple dye is too like the heather that it would be drawn on.
 const lilac = srgb(0xf5a8ff)
 
+// The red and blue dyes are no brighter than the ground, so a thin line of either is lost in it.
+table contour_of(farm: Farm) -> Rgba {
+  :red    => srgb(0xff9280).with_alpha(0.95)
+  :blue   => srgb(0x80c4ff).with_alpha(0.65)
+  :purple => lilac.with_alpha(0.4)
+  else    => dyes.of(farm).with_alpha(0.4)
+}
+
 // `gathered` is the share of its sheep that are in its pen.
-pub data Holding { summit: Vec2, pen: Vec2, gate: Vec2, dye: Rgb, gathered: F32 }
+pub data Holding { summit: Vec2, pen: Vec2, gate: Vec2, dye: Rgb, contour: Rgba, gathered: F32 }
 
 pub fn Holding.of(farm: Farm, count: Count) -> Holding {
   Holding {
@@ -28,6 +36,7 @@ pub fn Holding.of(farm: Farm, count: Count) -> Holding {
     pen: farm.pen.meters().to_f32(),
     gate: direction(F32(farm.gate_angle)),
     dye: if farm == :purple { lilac } else { dyes.of(farm) },
+    contour: contour_of(farm),
     gathered: F32(count.penned) / F32(count.total()),
   }
 }
@@ -53,7 +62,7 @@ fn Holding.slope_at(self, place: Vec2, maps: Terrain, light: Light) -> Rgba {
   climb = (fract(relief.b / contour_meters) - 0.5).abs() * contour_meters
   contour = light.coverage(climb / max(relief.rg().length(), 0.05) - light.pixel * 0.6)
   fade = smoothstep(slope_radius + 10, slope_radius - 16, (place - @summit).length())
-  @lit(light).with_alpha((0.025 + contour * 0.4) * fade)
+  lit(@contour.rgb(), light).with_alpha((0.025 + contour * @contour.a) * fade)
 }
 
 // The ring fills from the back of the pen toward both gateposts.
@@ -62,7 +71,7 @@ fn Holding.ring_at(self, place: Vec2, light: Light) -> Rgba {
   along = spot.y.abs().atan2(spot.x) / F32(pi - gate_spread)
   half_width = if along < @gathered { 0.8 } else { light.pixel * 0.6 }
   band = light.coverage((spot.length() - F32(ring_radius)).abs() - half_width)
-  @lit(light).with_alpha(band * step(along, 1) * 0.92)
+  lit(@dye, light).with_alpha(band * step(along, 1) * 0.92)
 }
 
-fn Holding.lit(self, light: Light) -> Rgb { @dye * mix(0.9, 0.4, light.sky.night) }
+fn lit(color: Rgb, light: Light) -> Rgb { color * mix(0.9, 0.4, light.sky.night) }
