@@ -4,7 +4,7 @@ import graphics { RenderPass }
 import shading {
   Quad, Rgb, Rgba, Vec2, direction, noise, saturate, sin, smoothstep, srgb, transparent, vec2,
 }
-import ../rules/looks { Look, Pose }
+import ../rules/looks { Look }
 import ../rules/sheep { Sheep }
 import ./dyes
 import ./light { Light }
@@ -15,6 +15,7 @@ const clean_wool = srgb(0xfffdf6)
 const weathered_wool = srgb(0xe6dfcc)
 const face = srgb(0x26211f)
 const horn = srgb(0xb09a70)
+const straight_ahead: Vec2 = vec2(1, 0)
 
 // `size` is 1.0 for a middling ewe. `swing` is how far her legs are from standing, from -1.0 to
 // 1.0, and `gaze` is the way that her head is turned from straight ahead. `lift` is how far
@@ -33,16 +34,21 @@ pub data Fleece {
 pub fn Fleece.of(sheep: Sheep, look: Look?, progress: F64, time: F32) -> Fleece {
   (body, quirk) = (sheep.body, F32(sheep.birth.quirk))
   moving = saturate(F32(body.velocity.length()) - 0.2)
-  swing = sin(F32(body.walked) * 3.2) * moving
-  pose = look?.pose_at(progress) else Pose { facing: body.heading, attention: 0.0 }
-  lift = F32(pose.attention)
+  swing: F32 = if moving == 0 { 0 } else { sin(F32(body.walked) * 3.2) * moving }
+  lift = F32(look?.attention_at(progress) else 0.0)
 
   // A grazing sheep sweeps her head from side to side, and a running lamb bounces.
-  sweep = sin(time * (0.6 + quirk) + quirk * 90) * 0.6 * (1 - moving) + swing * 0.1
+  gaze = if lift == 1 {
+    straight_ahead
+  } else {
+    sweep = sin(time * (0.6 + quirk) + quirk * 90) * 0.6 * (1 - moving) + swing * 0.1
+    direction(sweep * (1 - lift))
+  }
+
   Fleece {
     at: body.was_at.meters().mix(body.at.meters(), progress).to_f32(),
-    heading: pose.facing.to_f32(),
-    gaze: direction(sweep * (1 - lift)),
+    heading: (look?.facing_at(progress) else body.heading).to_f32(),
+    gaze,
     lift,
     size: if sheep.is_lamb() { 0.64 + swing * 0.05 } else { 0.95 + quirk * 0.12 },
     swing,

@@ -19,18 +19,19 @@ const attention_per_tick = 0.125
 type IdleTicks = Int where 0 <= it <= half_turn_ticks
 
 // `attention` runs from 0.0 as she grazes to 1.0 as she stares.
-pub data Pose { facing: Vector, attention: F64 }
+data Pose { facing: Vector, attention: F64 }
 
 // A sheep's pose at each end of a tick. `turn` is the rotation from her heading to the way that she
 // now faces, and `idle_ticks` is how long it is since she watched a dog.
 pub type Look { was: Pose, now: Pose, turn: Vector, idle_ticks: IdleTicks }
 
 // `progress` runs from 0.0 at one tick to 1.0 at the next.
-pub fn Look.pose_at(self, progress: F64) -> Pose {
-  Pose {
-    facing: @was.facing.mix(@now.facing, progress).normalize_or_zero(),
-    attention: @was.attention + (@now.attention - @was.attention) * progress,
-  }
+pub fn Look.facing_at(self, progress: F64) -> Vector {
+  @was.facing.mix(@now.facing, progress).normalize_or_zero()
+}
+
+pub fn Look.attention_at(self, progress: F64) -> F64 {
+  @was.attention + (@now.attention - @was.attention) * progress
 }
 
 // There's an entry for each sheep of the flock. It's none unless she's watching or turning back.

@@ -82,8 +82,8 @@ test "two minutes of day 1 go as they did before, and each sheep who has stood a
 
       last_dogs[k] = (name, if last_dogs[k].0 == name { last_dogs[k].1 + 1 } else { 1 })
       if last_dogs[k].1 >= ticks_per_second {
-        pose = (looks.each[k] else panic("she isn't watching")).pose_at(0.0)
-        expect degrees_between(pose.facing, one.body.at.to(day.dogs.of(name).at)) < 10.0
+        facing = (looks.each[k] else panic("she isn't watching")).facing_at(0.0)
+        expect degrees_between(facing, one.body.at.to(day.dogs.of(name).at)) < 10.0
         stares += 1
       }
     }
