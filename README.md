@@ -42,13 +42,15 @@ It's written in Stet, and needs a browser that has WebGPU.
 
 ## The rules
 
-What's proved of a tick is claimed by `Day.step`, which is what the page calls, with the day's own walls and the dogs where they now stand. Those about the sheep are spelled out in rules/promises.stet. A bark is proved to change only the dog who gives it.
+What's proved of a tick is claimed by `Day.step`, which is what the page calls, with the day's own walls and the dogs where they now stand. Those about the sheep are spelled out in rules/promises.stet. A bark is proved to change only the dog who gives it. What's proved of watching is claimed by `Looks.step`, which the page calls after each tick, and by `dog_watched_by`.
 
 | Rule | Proved | Only tested |
 |-|-|-|
 | Every sheep is counted once, on the hill or in a pen, under its own farm. | Each farm's count has exactly its own sheep: on the hill, in its pen, or astray in another's. It's never out of date, and in a full flock it comes to 500 all day. No tick adds a sheep, loses one or changes her farm. The moor is called clear just when every sheep is in her own pen. | That the ground which counts as a pen reaches right up to its wall and no farther, so that a sheep who's crushed against it is counted in. That the page shows those counts. |
-| A sheep reacts only to a dog it can see past the walls. | If a dog is behind a wall or out of reach, she does in that tick exactly what she'd do on a moor without him, even as she flees from the other. If both are, she neither flees nor grows more afraid. Otherwise she's frightened, and chooses to flee from where each one that she minds stands, unless she's a lamb that can see its mother. | That this choice takes her away from him, by the same steps as when there was one dog. That she feels nothing of sheep who are behind a wall (see below). |
+| A sheep reacts only to a dog it can see past the walls. | If a dog is behind a wall or out of reach, her step and her fear in that tick are exactly what they'd be on a moor without him, even as she flees from the other. She never watches one who's behind a wall. If both are, she neither flees nor grows more afraid. Otherwise she's frightened, and chooses to flee from where each one that she minds stands, unless she's a lamb that can see its mother. | That this choice takes her away from him, by the same steps as when there was one dog. That she feels nothing of sheep who are behind a wall (see below). |
 | Two dogs frighten her as the harder would. | Her fear is the greater of the two that each dog's pressure would give her. | That she gives way more to the harder, stays and crowds where they balance, and takes the same steps with the dogs changed over. |
+| A calm, standing sheep watches a dog, and one who's walking or frightened doesn't. | She picks a dog to watch just when she's calm, slower than 0.3 m a second, and has one in sight within 50 m. She picks the nearer of two, and Cap in a tie. Only such a dog starts a look, and with none it's over within a second. | That she turns smoothly to face the one she picked, holds her head still, and turns smoothly back. That her face shows by day and by night, and that nobody turns while the count is open. |
+| Watching is only a look. | No claim says so, but the looks are kept outside the day, and the compiler lets their code only read it. | That two minutes of day 1 give the same places, fear, counts and tracks at each tick as before sheep watched. |
 | An order reaches only the dog that's worked, and the other keeps his post. | Sending a dog or calling for a bark changes nothing that the other has been told. A swap moves neither post, and the dog who isn't worked always holds his. In a tick each dog goes by his own post alone, and one who holds it on his feet doesn't lie down. | That the page passes those posts and barks to the right dogs. That a dog reaches his post and stays there, and that one who's left lying stays lying. Which presses and moves are orders after a swap, and that nothing swaps while the count is open. |
 | A lamb that can see its mother follows her before anyone else. | It chooses to follow her just when no wall is between them, at any distance, and then neither dog makes any difference to its step. Its mother is a ewe of its own farm. | That this choice takes it to her, and keeps it with her as she runs in a driven crowd. |
 | Walls and pens hold. | No sheep's step crosses a wall, and no ewe leaves her own pen. | That the boundary has no gap, and that a pen's only gap is its gate. |
@@ -66,13 +68,13 @@ Where the proofs stop:
 - **Panics.** The claims are about calls that return. An index or a sum that isn't proved safe is checked at run time.
 - **The page.** That it steps the day, obeys the player keeps the worked dog in view and marks the other is only tested. No test can see the browser's own menu, so none checks that a right click opens none. Nothing about the picture is proved.
 
-It's also only tested that frightened sheep bunch on the hill and in a pen, that calm ones sort themselves, leave a stranger's pen and find their way home, that a dog who's left on his feet behind a flock pens it, and that a scripted player who never swaps can pen all 2,500 by sunset on each of the first two days. Page tests look in the picture for the ground, walls, shadows, ewes, lambs, both dogs, bark, tracks, contours, rings, flags, shepherds, trees and geese, read the page's text, and measure where the pens' names and the bar's figures stand. It has only been drawn on a software GPU, so its frame rate on a real one hasn't been measured.
+It's also only tested that frightened sheep bunch on the hill and in a pen, that calm ones sort themselves, leave a stranger's pen and find their way home, that a dog who's left on his feet behind a flock pens it, and that a scripted player who never swaps can pen all 2,500 by sunset on each of the first two days. Page tests look in the picture for the ground, walls, shadows, ewes, lambs, a watching ewe's face, both dogs, bark, tracks, contours, rings, flags, shepherds, trees and geese, read the page's text, and measure where the pens' names and the bar's figures stand. It has only been drawn on a software GPU, so its frame rate on a real one hasn't been measured.
 
 ## The code
 
 It's all in site/src.
 
-- **rules/** is the world, which moves on the CPU twenty times a second. Start with day.stet, and then read promises.stet, flock.stet, sheep.stet and mind.stet. orders.stet has what each dog has been told. Places are whole millimeters, so that sight is exact.
+- **rules/** is the world, which moves on the CPU twenty times a second. Start with day.stet, and then read promises.stet, flock.stet, sheep.stet and mind.stet. orders.stet has what each dog has been told. watching.stet says which dog a sheep watches, and looks.stet turns her. Places are whole millimeters, so that sight is exact.
 - **picture/** draws a day, starting from scene.stet. There are no images: each shape is cut out of a quad by its shader.
 - The files beside them are the page. game.stet has its loop, hand.stet tells a click, a tap, a drag and a pinch apart, signs.stet has the marker and the waiting sign, and shield.stet keeps stray clicks off the count.
 
