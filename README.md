@@ -42,17 +42,17 @@ It's written in Stet, and needs a browser that has WebGPU.
 
 ## The rules
 
-What's proved of a tick is claimed by `Day.step`, which is what the page calls, with the day's own walls and the dogs where they now stand. Those about the sheep are spelled out in rules/promises.stet. A bark is proved to change only the dog who gives it. What's proved of watching is claimed by `Looks.step`, which the page calls after each tick, and by `dog_watched_by`.
+The world moves in ticks, twenty to a second. The claims about a tick are on `Day.step`, which the page calls, and those about the sheep are spelled out in rules/promises.stet. The claims about watching are on `Looks.step` and `dog_watched_by`. A sheep *minds* a dog who's near enough to trouble her, with no wall between them.
 
 | Rule | Proved | Only tested |
 |-|-|-|
 | Every sheep is counted once, on the hill or in a pen, under its own farm. | Each farm's count has exactly its own sheep: on the hill, in its pen, or astray in another's. It's never out of date, and in a full flock it comes to 500 all day. No tick adds a sheep, loses one or changes her farm. The moor is called clear just when every sheep is in her own pen. | That the ground which counts as a pen reaches right up to its wall and no farther, so that a sheep who's crushed against it is counted in. That the page shows those counts. |
-| A sheep reacts only to a dog it can see past the walls. | If a dog is behind a wall or out of reach, her step and her fear in that tick are exactly what they'd be on a moor without him, even as she flees from the other. She never watches one who's behind a wall. If both are, she neither flees nor grows more afraid. Otherwise she's frightened, and chooses to flee from where each one that she minds stands, unless she's a lamb that can see its mother. | That this choice takes her away from him, by the same steps as when there was one dog. That she feels nothing of sheep who are behind a wall (see below). |
+| A sheep reacts only to a dog it can see past the walls. | A dog that she doesn't mind makes no difference to her step or her fear in that tick, even as she flees from the other. If she minds neither, she doesn't flee or grow more afraid. If she minds either, she's frightened, and chooses to flee from each one that she minds, unless she's a lamb that can see its mother. A bark changes only the dog who gives it, so she has to see him to mind it. | That choosing to flee takes her away from him. That she feels nothing of sheep who are behind a wall (see below). |
 | Two dogs frighten her as the harder would. | Her fear is the greater of the two that each dog's pressure would give her. | That she gives way more to the harder, stays and crowds where they balance, and takes the same steps with the dogs changed over. |
-| A calm, standing sheep watches a dog, and one who's walking or frightened doesn't. | She picks a dog to watch just when she's calm, slower than 0.3 m a second, and has one in sight within 50 m. She picks the nearer of two, and Cap in a tie. Only such a dog starts a look, and with none it's over within a second. | That she turns smoothly to face the one she picked, holds her head still, and turns smoothly back. That her face shows by day and by night, and that nobody turns while the count is open. |
-| Watching is only a look. | No claim says so, but the looks are kept outside the day, and the compiler lets their code only read it. | That two minutes of day 1 give the same places, fear, counts and tracks at each tick as before sheep watched. |
+| A calm, standing sheep watches a dog, and one who's walking or frightened doesn't. | She picks a dog to watch just when she's calm, slower than 0.3 m a second, and has one in sight within 50 m. She picks the nearer of two, and Cap in a tie. She starts to watch only when she has picked one. Once she has none, her look ends within a second. | That she turns smoothly to face the one she picked, holds her head still, and turns smoothly back. That her face shows by day and by night, and that nobody turns while the count is open. |
+| Watching is only a look. | No claim says so. But the compiler lets the code for watching only read the sheep, the dogs and the walls. | That two minutes of day 1 give the same places, fear, counts and tracks at each tick as before sheep watched. |
 | An order reaches only the dog that's worked, and the other keeps his post. | Sending a dog or calling for a bark changes nothing that the other has been told. A swap moves neither post, and the dog who isn't worked always holds his. In a tick each dog goes by his own post alone, and one who holds it on his feet doesn't lie down. | That the page passes those posts and barks to the right dogs. That a dog reaches his post and stays there, and that one who's left lying stays lying. Which presses and moves are orders after a swap, and that nothing swaps while the count is open. |
-| A lamb that can see its mother follows her before anyone else. | It chooses to follow her just when no wall is between them, at any distance, and then neither dog makes any difference to its step. Its mother is a ewe of its own farm. | That this choice takes it to her, and keeps it with her as she runs in a driven crowd. |
+| A lamb that can see its mother follows her before anyone else. | It chooses to follow her just when no wall is between them, at any distance, and then neither dog makes any difference to its step in that tick. Its mother is a ewe of its own farm. | That this choice takes it to her, and keeps it with her as she runs in a driven crowd. |
 | Walls and pens hold. | No sheep's step crosses a wall, and no ewe leaves her own pen. | That the boundary has no gap, and that a pen's only gap is its gate. |
 | Tracks stay. | A sheep who steps onto new ground marks it, though the mark may be too faint to see. No tick makes any ground less worn, or marks ground that has no sheep on it. | That some cut ruts deep enough to see, and that the ruts are drawn where they are. That the others' prints show on grass in a close view, and the ground beside them is unchanged. |
 | No click or tap that's meant for the dog loses the day. | No part of the page calls for a new day unless it has just asked, and the answer was yes. | That the day's loop starts over for nothing else. That a stray click can't give that answer: the count ignores its first second, a double click or tap only asks, and in windows from 320 by 290 up, the answer isn't drawn over the button that asks as the count opens. |
@@ -62,13 +62,16 @@ A sheep who can't see a dog may still be jostled by neighbors who can, and while
 
 Where the proofs stop:
 - **Sight** is proved both ways: a wall is found to be in the way just when it has a point in common with the line of sight.
-- **Neighbors.** It's proved that two sheep don't push each other through a wall, and that of those in one square of the moor, a sheep heeds just the ones that she can see. In a pen she heeds them all, after a check on each tick which is proved to fail if a wall is between any two of its sheep. Sorting the sheep by pen and adding those up into all that she feels are only tested, against the same flock with the hidden ones, and those on the other side of a gate, taken away.
+- **Neighbors.** Two sheep are proved not to push each other through a wall, and the checks of which neighbors a sheep can see are proved to let no hidden one through. That she then crowds with just those, and with none on the other side of a gate, is only tested.
 - **Motion.** Sheep who never moved would keep every claim, so all steering is only tested, and so is the dogs'. So is which square of ground a place is in.
-- **Fear.** A dog who reached nobody would keep every claim too. How far he reaches, and how soon a fright wears off, are only tested.
+- **Fear.** A dog who reached nobody would keep every claim too. How far he reaches, that he presses harder when he's nearer, and how soon a fright wears off are only tested.
+- **Watching.** The claims go by the walls that the page hands to `Looks.step`. It hands over the day's own, but no claim or test checks that.
 - **Panics.** The claims are about calls that return. An index or a sum that isn't proved safe is checked at run time.
-- **The page.** That it steps the day, obeys the player keeps the worked dog in view and marks the other is only tested. No test can see the browser's own menu, so none checks that a right click opens none. Nothing about the picture is proved.
+- **The page.** That it steps the day, obeys the player, keeps the worked dog in view and marks the other is only tested. No test checks that he stays in view when the window changes shape, and turning a phone on its side can lose him (see REVIEWS.md). No test can see the browser's own menu, so none checks that a right click opens none. Nothing about the picture is proved.
 
-It's also only tested that frightened sheep bunch on the hill and in a pen, that calm ones sort themselves, leave a stranger's pen and find their way home, that a dog who's left on his feet behind a flock pens it, and that a scripted player who never swaps can pen all 2,500 by sunset on each of the first two days. Page tests look in the picture for the ground, walls, shadows, ewes, lambs, a watching ewe's face, both dogs, bark, tracks, contours, rings, flags, shepherds, trees and geese, read the page's text, and measure where the pens' names and the bar's figures stand. It has only been drawn on a software GPU, so its frame rate on a real one hasn't been measured.
+It's also only tested that frightened sheep bunch on the hill and in a pen, that calm ones sort themselves, leave a stranger's pen and find their way home, that a dog who's left on his feet behind a flock pens it, and that a scripted player who never swaps can pen all 2,500 by sunset on each of the first two days. The tests of leaving a stranger's pen have at most thirty sheep in it. In a full one, a stranger can be stuck for minutes (see REVIEWS.md).
+
+Page tests look in the picture for the ground, walls, shadows, ewes, lambs, a watching ewe's face, both dogs, bark, tracks, contours, rings, flags, shepherds, trees and geese, read the page's text, and measure where the pens' names and the bar's figures stand. It has only been drawn on a software GPU, so its frame rate on a real one hasn't been measured.
 
 ## The code
 
