@@ -27,8 +27,14 @@ pub fn open_moor(address: Str = "/", width: Int = 1000, height: Int = 624) -> Br
 }
 
 // This is much quicker, but it skips what's drawn at the start, so a test mustn't `look` at it.
-pub fn open_undrawn_moor(address: Str = "/", width: Int = 1000, height: Int = 624) -> BrowserTab {
+pub fn open_undrawn_moor(
+  address: Str = "/",
+  width: Int = 1000,
+  height: Int = 624,
+  has_touch: Bool = false,
+) -> BrowserTab {
   tab = slow_tab(width, height)
+  if has_touch { tab.add_touch_screen() }
   tab.set_gpu_drawing(false)
   tab.visit(address)
   wait(600ms)

@@ -276,3 +276,35 @@ test "a double click or tap only asks, even in a window so small that it ends on
 
   expect tab.is_focused("Keep this day") and tab.texts(role(:timer)) == ["Day 1, 7:00 am"]
 }
+
+test "tapping to bark through sunset keeps the day, and a player who means it can start another" {
+  set_time_limit(20m)
+  (width, height, pixel, pause) = each(
+    (480, 290, vec2(349.0, 150.0), 700ms),
+    (568, 290, vec2(371.0, 150.0), 700ms),
+    (430, 412, vec2(327.0, 263.0), 700ms),
+    (320, 454, vec2(177.0, 313.0), 250ms),
+  )
+  tab = open_undrawn_moor("/?hour=18&ewes=4", width, height, has_touch: true)
+  wait(56500ms)
+  for _ in 0..10_000 / pause.ms() {
+    click_at(tab, pixel, :finger)
+    wait(pause)
+  }
+
+  expect tab.has_text(role(:timer), "Day 1, 7:0")
+
+  // The taps may have left the question open, or the count, or neither.
+  while tab.is_visible(css("dialog")) { tab.press("escape") }
+  tab.press("p")
+  shown = tab.texts(css(".reckoning"))
+  for answer in ["Keep this day", "Start again"] {
+    expect tab.texts(css("dialog")) == shown
+    for button in ["Start a new day", answer] {
+      wait(1s)
+      tab.tap(button)
+    }
+  }
+
+  expect tab.texts(role(:timer)) == ["Day 2, 6:00 pm"]
+}
