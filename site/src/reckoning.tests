@@ -245,14 +245,49 @@ fn ask_and_agree(tab: BrowserTab) -> (BoundingBox, BoundingBox) {
   (ask, agree)
 }
 
-test "a player who goes on clicking in one place can't both ask and agree, however slowly" {
+type Occasion = pause | sunset | clear_moor
+
+// Leaves the count open, and ready for a press.
+fn open_count(occasion: Occasion, device: Device) -> BrowserTab {
+  address = if occasion == :sunset { "/?hour=18&ewes=1" } else { "/?ewes=1" }
+  tab = open_undrawn_moor(address, has_touch: device == :finger)
+  match occasion {
+    :pause => tab.press("p")
+    :sunset => wait(1m)
+    :clear_moor => {
+      var twin = twin_day(1)
+      for farm in Farm.all {
+        way = shepherding.ways_to_pen(twin, farm)
+        while shepherding.next_goal(twin, farm, way) is some(goal) {
+          send_dog(tab, goal)
+          wait(400ms)
+          for _ in 0..8 { twin.step(cap_to(goal)) }
+        }
+      }
+    }
+  }
+
+  wait(1s)
+  expect tab.is_visible(heading(Phase.all[Int(occasion)]))
+  tab
+}
+
+// A browser gives a tap to a button that's within this many pixels of it.
+const finger_reach = 16.0
+
+// Scrolling the count can bring the button that asks to any height, so only the room between the
+// two from side to side keeps them apart.
+test "no one place is within a finger's reach of both asking and agreeing, however it's scrolled" {
   set_time_limit(20m)
-  tab = open_tab("/?hour=19&ewes=1")
-  for width in [320, 390, 568, 1000] {
-    for height in [290, 320, 375, 410, 480, 624, 1000] {
+  tab = open_count(each(Occasion.all), each(Device.all))
+  for width in [320, 390, 430, 480, 568, 1000] {
+    for height in [290, 412, 454, 760] {
       tab.resize(width, height)
-      (ask, agree) = ask_and_agree(tab)
-      expect not ask.overlaps(agree)
+      ask = tab.bounding_box("Start a new day")
+      tab.press_in("Start a new day", "enter")
+      agree = tab.bounding_box("Start again")
+      expect max(ask.x - agree.x - agree.width, agree.x - ask.x - ask.width) > 2.0 * finger_reach
+      tab.press("escape")
     }
   }
 }
