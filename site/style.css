@@ -103,15 +103,17 @@ canvas { position: absolute; width: 100%; height: 100%; touch-action: none; curs
 .reckoning :is(th, td) { padding-inline: 0.3rem; white-space: normal; }
 .row-title { white-space: nowrap; }
 
+/* "Start a new day" keeps right of the window's middle and "Start again" keeps left of it, with more
+   than a fingertip between them. So taps in one place can't press both, however the count is scrolled. */
+.reckoning .row, .confirm-buttons { flex-wrap: nowrap; align-items: stretch; justify-content: space-between; }
+.confirm-buttons { flex-direction: row-reverse; }
+:is(.reckoning .row, .confirm-buttons) button { flex: 0 1 auto; padding-inline: 0.6em; white-space: normal; overflow-wrap: anywhere; }
+.reckoning .new-day, .confirm-buttons .danger { max-width: calc(50% - 24px); }
+
 /* The dog can be sent to the ground under a toast. */
 .toasts { --toasts-inset: auto 1rem 9rem auto; }
 .toasts, .toast { pointer-events: none; }
 .toast button { pointer-events: auto; }
-
-/* In a short window, the middle would put the answers over the button that asks. */
-@media (max-height: 400px) {
-  dialog.confirm { margin-top: 1rem; }
-}
 
 @media (max-width: 1270px) {
   .scoreboard { gap: 0.5rem; font-size: 0.8rem; }

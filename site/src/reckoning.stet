@@ -37,8 +37,8 @@ fn row_of(farm: Farm, count: Count) -> Row {
   }
 }
 
-// The count stays open under the question, so the day goes on standing still. Stet itself drops the
-// second half of a double click or tap, which could otherwise land on the answer.
+// The count stays open under the question, so the day goes on standing still. style.css keeps the
+// answer that agrees well away from the button that asks.
 action ask_for_new_day() {
   skip if running
 
@@ -81,7 +81,7 @@ view FullCount() {
       <button type="button" class="primary" autofocus on.click={game.carry_on()}>
         {way_back(game.phase)}
       </button>
-      <button type="button" on.click={ask_for_new_day()}>"Start a new day"</button>
+      <button type="button" class="new-day" on.click={ask_for_new_day()}>"Start a new day"</button>
     </div>
     <details><summary>"Keys"</summary><shortcuts.Sheet commands={keys.commands()}/></details>
   </div>

@@ -129,7 +129,7 @@ test "no press that begins before the count has been open for a second does anyt
   tab = open_undrawn_moor("/?hour=18&ewes=1")
 
   // This one is under way as the sun sets, and is over "Start a new day" once that has appeared.
-  under_way = vec2(448.0, 457.0)
+  under_way = vec2(720.0, 457.0)
   wait(59300ms)
   press_at(tab, under_way, device)
   expect tab.count(css("dialog")) == 0
@@ -235,16 +235,6 @@ test "a new day is asked about first, and this one stands still until that's agr
   expect tab.texts(css(".rest")) == List.filled(5, "50 on the hill")
 }
 
-// The boxes of the button that asks for a new day, and of the one that agrees to it.
-fn ask_and_agree(tab: BrowserTab) -> (BoundingBox, BoundingBox) {
-  tab.press("p")
-  ask = tab.bounding_box("Start a new day")
-  tab.press_in("Start a new day", "enter")
-  agree = tab.bounding_box("Start again")
-  for _ in 0..2 { tab.press("escape") }
-  (ask, agree)
-}
-
 type Occasion = pause | sunset | clear_moor
 
 // Leaves the count open, and ready for a press.
@@ -280,26 +270,29 @@ const finger_reach = 16.0
 test "no one place is within a finger's reach of both asking and agreeing, however it's scrolled" {
   set_time_limit(20m)
   tab = open_count(each(Occasion.all), each(Device.all))
+  tab.press_in("Start a new day", "enter")
+  both = css(".new-day, .confirm .danger")
+  expect tab.texts(both) == ["Start a new day", "Start again"]
   for width in [320, 390, 430, 480, 568, 1000] {
     for height in [290, 412, 454, 760] {
       tab.resize(width, height)
-      ask = tab.bounding_box("Start a new day")
-      tab.press_in("Start a new day", "enter")
-      agree = tab.bounding_box("Start again")
+      [ask, agree] = tab.bounding_boxes(both) else panic("one of them is hidden")
       expect max(ask.x - agree.x - agree.width, agree.x - ask.x - ask.width) > 2.0 * finger_reach
-      tab.press("escape")
     }
   }
 }
 
-test "a double click or tap only asks, even in a window so small that it ends on the answer" {
+test "a double click or tap only asks, though it ends on an answer" {
   set_time_limit(20m)
   tab = open_tab("/?ewes=1")
-  tab.resize(300, 250)
-  (ask, agree) = ask_and_agree(tab)
-  expect ask.overlaps(agree)
-  pixel = vec2(max(ask.x, agree.x), max(ask.y, agree.y)) + 3.0
+  tab.resize(300, 330)
   tab.press("p")
+  ask = tab.bounding_box("Start a new day")
+  tab.press_in("Start a new day", "enter")
+  keep = tab.bounding_box("Keep this day")
+  expect ask.overlaps(keep)
+  pixel = vec2(max(ask.x, keep.x), max(ask.y, keep.y)) + 3.0
+  for key in ["escape", "escape", "p"] { tab.press(key) }
   if each(none, some(100ms), some(450ms)) is some(pause) {
     click_at(tab, pixel, :finger)
     wait(pause)
