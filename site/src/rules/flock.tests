@@ -5,7 +5,7 @@ import ./mind
 import ./pace { tick_seconds, ticks_per_second }
 import ./pens
 import ./point { Vector, at, direction }
-import ./shepherding { alone, far_dog }
+import ./shepherding { alone, far_dog, stirred }
 import ./steering { slope_radius }
 import ./walls
 
@@ -195,4 +195,27 @@ test "frightened ewes crowd together in a pen, and once they're calm the strange
   expect flock.sheep.all(one => pens.holds(pen, one.body.at))
   leave_alone(edit flock, moor, 60)
   expect flock.sheep.count(one => pens.holds(pen, one.body.at)) == if owner == pen { 30 } else { 0 }
+}
+
+// The figure is from the program as it was while a stranger could be wedged in a pen. Each one
+// who's driven into a pen is put back on her hill, so it doesn't depend on how she'd get out.
+test "sheep on the hill and in their own pens take the steps that they always have" {
+  set_time_limit(10m)
+  moor = Moor()
+  var flock = dawn.scatter(moor, 1), dog = Dog(at(187.0, 108.0)), sum = 0
+  for tick in 0..60 * ticks_per_second {
+    turn = tick / 100
+    dog.step(at(F64(30 + turn * 137 % 340), F64(25 + turn * 59 % 175)))
+    flock.step(moor, alone(dog), F64(tick) * tick_seconds)
+    for edit one in flock.sheep {
+      if pens.pen_at(one.body.at) is some(pen) and pen != one.birth.farm {
+        one.body.at = one.birth.patch
+      }
+
+      sum = stirred(sum, [one.body.at.x, one.body.at.y, one.fear])
+    }
+  }
+
+  expect flock.sheep.count(one => one.is_in_own_pen()) > 20
+  expect sum == 358_518_623
 }

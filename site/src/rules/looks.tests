@@ -4,7 +4,7 @@ import ./farms { Farm }
 import ./orders { Orders }
 import ./point { at }
 import ./sheep { Birth }
-import ./shepherding { alone, far_dog }
+import ./shepherding { alone, far_dog, stirred }
 import ./tracks
 
 const open_ground = at(250.0, 70.0)
@@ -46,12 +46,6 @@ test "from any heading she turns the shorter way to any dog, and back however he
   }
 
   expect looks.each[0] is none
-}
-
-fn stirred(sum: Int, numbers: [Int]) -> Int {
-  var total = sum
-  for number in numbers { total = (total * 31 + number) % 1_000_000_007 }
-  total
 }
 
 // The figures are from the program as it was before sheep watched. Only trodden ground changes, so

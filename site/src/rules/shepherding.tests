@@ -33,3 +33,10 @@ pub fn next_goal(today: Day, farm: Farm, to_pen: Trods) -> Point? {
   way = to_pen.way_from(last.body.at) else vec2(0.0, 0.0)
   Point.near((last.body.at.meters() - way * 5.0).map(meters => (meters / 2.0).round() * 2.0))
 }
+
+// Adds some numbers to a checksum of all that has happened.
+pub fn stirred(sum: Int, numbers: [Int]) -> Int {
+  var total = sum
+  for number in numbers { total = (total * 31 + number) % 1_000_000_007 }
+  total
+}
