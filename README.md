@@ -32,7 +32,7 @@ The count also opens by itself, at sunset or when the moor is clear. It then ign
 
 "Start a new day" always asks first, since the day's count and tracks will be lost. Keeping the day has the focus, Escape keeps it too, and both lead back to the count. The day stands still throughout. "Start a new day" is on the right and "Start again" is on the left, so clicks or taps that keep landing in one place can't both ask and agree, at any pace. A reload loses the day.
 
-A shepherd calls in the farm's own sheep when they come near the gate, and keeps its ewes from leaving. In a pen, a frightened sheep crowds with those in the same pen whom she can see, of any farm. Those inside and those outside don't draw each other through the gate. Strangers walk out again once they're calm. For a late start or a smaller flock, add `?hour=17` or `?ewes=40` (for each farm, up to 400) to the address.
+A shepherd calls in the farm's own sheep when they come near the gate, and keeps its ewes from leaving. In a pen, a frightened sheep crowds with those in the same pen whom she can see, of any farm. Those inside and those outside don't draw each other through the gate. Strangers walk out again once they're calm, shouldering through if the pen is full. With no dog near, each ewe and lamb is out within two minutes. For a late start or a smaller flock, add `?hour=17` or `?ewes=40` (for each farm, up to 400) to the address.
 
 It's written in Stet, and needs a browser that has WebGPU.
 
@@ -50,10 +50,11 @@ The world moves in ticks, twenty to a second. The claims about a tick are on `Da
 | A sheep reacts only to a dog it can see past the walls. | A dog that she doesn't mind makes no difference to her step or her fear in that tick, even as she flees from the other. If she minds neither, she doesn't flee or grow more afraid. If she minds either, she's frightened, and chooses to flee from each one that she minds, unless she's a lamb that can see its mother. A bark changes only the dog who gives it, so she has to see him to mind it. | That choosing to flee takes her away from him. That she feels nothing of sheep who are behind a wall (see below). |
 | Two dogs frighten her as the harder would. | Her fear is the greater of the two that each dog's pressure would give her. | That she gives way more to the harder, stays and crowds where they balance, and takes the same steps with the dogs changed over. |
 | A calm, standing sheep watches a dog, and one who's walking or frightened doesn't. | She picks a dog to watch just when she's calm, slower than 0.3 m a second, and has one in sight within 50 m. She picks the nearer of two, and Cap in a tie. She starts to watch only when she has picked one. Once she has none, her look ends within a second. | That she turns smoothly to face the one she picked, holds her head still, and turns smoothly back. That her face shows by day and by night, and that nobody turns while the count is open. |
-| Watching is only a look. | No claim says so. But the compiler lets the code for watching only read the sheep, the dogs and the walls. | That two minutes of day 1 give the same places, fear, counts and tracks at each tick as before sheep watched. |
+| Watching is only a look. | No claim says so. But the compiler lets the code for watching only read the sheep, the dogs and the walls. | That two minutes of day 1 give the same places, fear, counts and tracks at each tick as they do with no watching. |
 | An order reaches only the dog that's worked, and the other keeps his post. | Sending a dog or calling for a bark changes nothing that the other has been told. A swap moves neither post, and the dog who isn't worked always holds his. In a tick each dog goes by his own post alone, and one who holds it on his feet doesn't lie down. | That the page passes those posts and barks to the right dogs. That a dog reaches his post and stays there, and that one who's left lying stays lying. Which presses and moves are orders after a swap, and that nothing swaps while the count is open. |
 | A lamb that can see its mother follows her before anyone else. | It chooses to follow her just when no wall is between them, at any distance, and then neither dog makes any difference to its step in that tick. Its mother is a ewe of its own farm. | That this choice takes it to her, and keeps it with her as she runs in a driven crowd. |
 | Walls and pens hold. | No sheep's step crosses a wall, and no ewe leaves her own pen. | That the boundary has no gap, and that a pen's only gap is its gate. |
+| A calm stranger gets out of any pen. | | All of it, for ewes and lambs, in each pen, with up to all 2,500 in it. |
 | Tracks stay. | A sheep who steps onto new ground marks it, though the mark may be too faint to see. No tick makes any ground less worn, or marks ground that has no sheep on it. | That some cut ruts deep enough to see, and that the ruts are drawn where they are. That the others' prints show on grass in a close view, and the ground beside them is unchanged. |
 | No click or tap that's meant for the dog loses the day. | No part of the page calls for a new day unless it has just asked, and the answer was yes. | That the day's loop starts over for nothing else. That a stray click can't give that answer: the count ignores its first second, a double click or tap only asks, and in windows from 320 by 290 up, there's more than a fingertip between the button that asks and the one that agrees, however the count opened or is scrolled. |
 | A finger or a pen that rests or drags never makes him bark. | | All of it. |
@@ -69,7 +70,7 @@ Where the proofs stop:
 - **Panics.** The claims are about calls that return. An index or a sum that isn't proved safe is checked at run time.
 - **The page.** That it steps the day, obeys the player, keeps the worked dog in view and marks the other is only tested. No test checks that he stays in view when the window changes shape, and turning a phone on its side can lose him (see REVIEWS.md). No test can see the browser's own menu, so none checks that a right click opens none. Nothing about the picture is proved.
 
-It's also only tested that frightened sheep bunch on the hill and in a pen, that calm ones sort themselves, leave a stranger's pen and find their way home, that a dog who's left on his feet behind a flock pens it, and that a scripted player who never swaps can pen all 2,500 by sunset on each of the first two days. The tests of leaving a stranger's pen have at most thirty sheep in it. In a full one, a stranger can be stuck for minutes (see REVIEWS.md).
+It's also only tested that frightened sheep bunch on the hill and in a pen, that calm ones sort themselves and find their way home, that a dog who's left on his feet behind a flock pens it, and that a scripted player who never swaps can pen all 2,500 by sunset on each of the first two days.
 
 Page tests look in the picture for the ground, walls, shadows, ewes, lambs, a watching ewe's face, both dogs, bark, tracks, contours, rings, flags, shepherds, trees and geese, read the page's text, and measure where the pens' names and the bar's figures stand. It has only been drawn on a software GPU, so its frame rate on a real one hasn't been measured.
 

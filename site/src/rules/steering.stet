@@ -15,6 +15,9 @@ pub const gallop = 12.0
 const trot = 3.8
 const amble = 1.7
 
+// A crowd takes no more than this share of her pace from a stranger who's leaving a pen.
+const worst_setback = 0.5
+
 pub fn wanted_velocity(sheep: Sheep, moor: Moor, company: Company, seconds: F64) -> Vector {
   match sheep.intent {
     :follow_mother(mother) => following(sheep, mother)
@@ -30,11 +33,21 @@ pub fn wanted_velocity(sheep: Sheep, moor: Moor, company: Company, seconds: F64)
 // A frightened sheep gives up her elbow room, and only minds being squashed. One who's going home
 // steps to the right of anyone in her way, so that two streams can pass without jamming.
 pub fn jostling(sheep: Sheep, company: Company, wanted: Vector) -> Vector {
-  at_most(company.shove * 10.0, gallop) + match sheep.intent {
+  push = at_most(company.shove * 10.0, gallop) + match sheep.intent {
     :go_home => company.elbow * 0.6 + sidestep(sheep.body.velocity, wanted)
     :settle => company.elbow * 0.6
     :follow_mother(_) | :flee(_) | :flee_both(_, _) | :huddle => vec2(0.0, 0.0)
   }
+
+  is_leaving_pen = sheep.intent is :go_home and pens.pen_at(sheep.body.at) is not none
+  if is_leaving_pen { shouldering(push, wanted) } else { push }
+}
+
+// A full pen has no room to step round anyone, and could push back as hard as she walks. So she
+// shoulders through. The others can turn her aside or slow her, but they can't stop her.
+fn shouldering(push: Vector, wanted: Vector) -> Vector {
+  setback = -push.dot(wanted) / max(wanted.length_squared(), 0.01)
+  push + wanted * max(setback - worst_setback, 0.0)
 }
 
 fn sidestep(velocity: Vector, wanted: Vector) -> Vector {
