@@ -1,5 +1,7 @@
 import test_tabs { css, wait }
-import ./looking { brightness, color_of, look, open_moor, pixel_of, send_dog, shows_dog }
+import ./looking {
+  brightness, color_of, look, open_moor, pixel_in_view, pixel_of, send_dog, shows_dog,
+}
 import ./rules/brace { Name }
 import ./rules/point { at }
 
@@ -64,4 +66,32 @@ test "a finger that has rested lifts quietly, and a tap makes the dog bark" {
   tab.finger_up()
   look(tab)
   expect brightness(color_of(tab, far_off)) > before + 5
+}
+
+test "turning a phone keeps the worked dog in view, where he lay" {
+  set_time_limit(20m)
+  tab = open_moor("/?hour=12&ewes=2", width: 390, height: 760)
+  tab.finger_down(css("canvas"), 195.0, 130.0)
+  tab.finger_up()
+  wait(6s)
+  place = at(200.0, 130.0 * 224.0 / 668.0)
+  for (width, height, is_paused) in [
+    (760, 390, false),
+    (390, 760, false),
+    (760, 390, true),
+    (390, 760, true),
+  ] {
+    if is_paused { tab.press("p") }
+    tab.resize(width, height)
+    if is_paused {
+      wait(2s)
+      tab.click("Carry on")
+    }
+
+    wait(800ms)
+    look(tab)
+    (box, pixel) = (tab.bounding_box(css("canvas")), pixel_in_view(tab, place))
+    expect 0.0 < pixel.x < box.width and 0.0 < pixel.y < box.height
+    expect brightness(tab.color_at(css("canvas"), pixel.x, pixel.y)) < 42
+  }
 }
