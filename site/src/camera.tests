@@ -112,6 +112,47 @@ test "within a second of a swap the new dog is in the picture, at the same zoom"
   }
 }
 
+// The window takes a size, and keeps it for some frames. No time passes if the count is open.
+data Reshaping { width: Side, height: Side, frames: u8, is_paused: Bool }
+
+test "a dog who's anywhere in the picture is still in it, however the window changes" (
+  width: Side,
+  height: Side,
+  zooms: List<Bool>,
+  across: u8,
+  down: u8,
+  start: Point,
+  goal: Point?,
+  changes: List<Reshaping>,
+) {
+  var frame = vec2(F64(width), F64(height)), camera = Camera(frame), dog = Dog(start)
+  camera.follow_dog(dog, 1.0, 0.0)
+  for is_closer in zooms {
+    camera.zoom_by(if is_closer { 4.0 } else { 0.5 })
+  }
+
+  slide = frame * vec2(F64(across), F64(down)) / 255.0 - camera.pixel_of(start.meters())
+  camera.follow(Motion { x: 0.0, y: 0.0, dx: slide.x, dy: slide.y })
+  for change in changes {
+    frame = vec2(F64(change.width), F64(change.height))
+    for _ in 0..=change.frames % 30 {
+      if not change.is_paused { dog.step(goal else start) }
+      camera.resize(frame)
+      camera.follow_dog(dog, 1.0, if change.is_paused { 0.0 } else { tick_seconds })
+      drawn = camera.pixel_of(dog.at.meters())
+      expect is_near(drawn, drawn.max(vec2(0.0, 0.0)).min(frame))
+    }
+  }
+}
+
+test "a view that's moved away from the dog stays there as the window changes" {
+  var camera = Camera(vec2(800.0, 448.0))
+  camera.zoom_by(8.0)
+  camera.follow(Motion { x: 400.0, y: 224.0, dx: 1600.0 })
+  camera.resize(vec2(448.0, 800.0))
+  expect is_near(camera.place_at(vec2(224.0, 400.0)), vec2(100.0, 112.0))
+}
+
 test "only a place that's out of view has a bearing, which leads to it" {
   var camera = Camera(vec2(800.0, 448.0))
   expect [vec2(0.0, 0.0), vec2(399.9, 223.9)].all(corner => camera.bearing_of(corner) is none)
