@@ -5,7 +5,7 @@ Five farms share one moor, and their 2,500 sheep are mingled all over it. You ha
 - **Point,** or use the arrow keys, to send the dog that you're working, who has a ring round him. The pale ground round each dog is where a sheep would see him and mind him. Keep him still and he lies down, which eases the pressure.
 - **Click,** tap or press B to bark. A tap is a finger or a pen that stays in place and is lifted within 300 ms. One that rests or drags sends him quietly.
 - **Swap** dogs with S, a right click on the moor, or the button in the bar, which names the dog that it gives you.
-- **Scroll,** pinch or press Z and X to zoom. A close view follows the dog that you're working. Two fingers only move the view, and never send him.
+- **Scroll,** pinch or press Z and X to zoom. A close view follows the dog that you're working, and if he's in it, he still is after you turn the phone or resize the window. Two fingers only move the view, and never send him.
 - **Pause,** or press P, for the full count or a new day. After sunset you can work on by moonlight.
 
 Cap is black and white, and Tweed is tan and white and just as able. Each day begins with both lying down, Tweed 6 m east of Cap, and with Cap worked. Only the worked dog is sent or told to bark, and nothing swaps while the count is open.
@@ -68,7 +68,7 @@ Where the proofs stop:
 - **Fear.** A dog who reached nobody would keep every claim too. How far he reaches, that he presses harder when he's nearer, and how soon a fright wears off are only tested.
 - **Watching.** The claims go by the walls that the page hands to `Looks.step`. It hands over the day's own, but no claim or test checks that.
 - **Panics.** The claims are about calls that return. An index or a sum that isn't proved safe is checked at run time.
-- **The page.** That it steps the day, obeys the player, keeps the worked dog in view and marks the other is only tested. No test checks that he stays in view when the window changes shape, and turning a phone on its side can lose him (see REVIEWS.md). No test can see the browser's own menu, so none checks that a right click opens none. Nothing about the picture is proved.
+- **The page.** That it steps the day, obeys the player, keeps the worked dog in view as he runs and as the window changes, and marks the other is only tested. No test can see the browser's own menu, so none checks that a right click opens none. Nothing about the picture is proved.
 
 It's also only tested that frightened sheep bunch on the hill and in a pen, that calm ones sort themselves and find their way home, that a dog who's left on his feet behind a flock pens it, and that a scripted player who never swaps can pen all 2,500 by sunset on each of the first two days.
 

@@ -32,9 +32,17 @@ pub fn Camera.new(frame: Vector = moor_size) -> Camera {
   camera
 }
 
+// If any of the dog may have been in the old frame, he's clear of the new one's edges.
 pub fn Camera.resize(edit self, frame: Vector) {
-  @frame = frame.max(vec2(2.0, 2.0))
+  was_at = @pixel_of(@dog_at)
+  old_frame = replace(edit @frame, frame.max(vec2(2.0, 2.0)))
   @zoom_by(1.0)
+  if @frame == old_frame { return }
+
+  beyond_edge = was_at - was_at.max(vec2(0.0, 0.0)).min(old_frame)
+  if beyond_edge.length() < dog_margin {
+    @slide_dog_to(@pixel_of(@dog_at).max(@margin()).min(@frame - @margin()))
+  }
 }
 
 pub fn Camera.follow(edit self, motion: Motion) {
@@ -64,9 +72,8 @@ pub fn Camera.follow_dog(edit self, dog: Dog, progress: F64, seconds: F64) {
   eased = pixel.mix(pixel.max(@frame * 0.25).min(@frame * 0.75), ease)
 
   // If the player has moved the view away from him, it mustn't jump back.
-  margin = (@frame * 0.25).min(vec2(dog_margin, dog_margin))
-  kept = eased.max(last_pixel.min(margin)).min(last_pixel.max(@frame - margin))
-  @follow(Motion { x: kept.x, y: kept.y, dx: kept.x - pixel.x, dy: kept.y - pixel.y })
+  margin = @margin()
+  @slide_dog_to(eased.max(last_pixel.min(margin)).min(last_pixel.max(@frame - margin)))
 }
 
 pub fn Camera.place_at(self, pixel: Vector) -> Vector {
@@ -104,6 +111,14 @@ fn Camera.turn(edit self, seconds: F64) -> F64 {
   had = replace(edit @turn_left, max(@turn_left - seconds, 0.0))
   1.0 - (@turn_left / had).powi(2)
 }
+
+// Moves the view so that the dog is drawn at this pixel, or as near as the moor's edges allow.
+fn Camera.slide_dog_to(edit self, pixel: Vector) {
+  way = pixel - @pixel_of(@dog_at)
+  @follow(Motion { x: pixel.x, y: pixel.y, dx: way.x, dy: way.y })
+}
+
+fn Camera.margin(self) -> Vector { (@frame * 0.25).min(vec2(dog_margin, dog_margin)) }
 
 // The pixels to a meter at which the whole moor just fits.
 fn Camera.fit(self) -> F64 { min(@frame.x / moor_size.x, @frame.y / moor_size.y) }
