@@ -42,6 +42,48 @@ test "a tap on the button swaps once, even while another finger rests on the moo
   expect offers(tab, "Cap")
 }
 
+fn open_phone() -> BrowserTab {
+  tab = open_blank_tab()
+  tab.add_touch_screen()
+  tab.resize(390, 760)
+  tab.visit("/?hour=12&ewes=2")
+  tab
+}
+
+type Outcome = nothing | swap | pause
+
+// A finger lands on a pixel of the window, slides down by some more, and lifts after 60 ms.
+fn outcome_of_tap(tab: BrowserTab, x: F64, y: F64, slide: F64 = 0.0, finger: Int = 1) -> Outcome {
+  before = tab.texts(css(".swap"))
+  tab.finger_down(css("main"), x, y, finger: finger)
+  if slide != 0.0 { tab.finger_move(css("main"), x, y + slide, finger: finger) }
+  wait(60ms)
+  tab.finger_up(finger: finger)
+  wait(1s)
+  has_swapped = tab.texts(css(".swap")) != before
+  if tab.count(css("dialog")) == 0 {
+    return if has_swapped { :swap } else { :nothing }
+  }
+
+  expect not has_swapped
+  tab.press("escape")
+  :pause
+}
+
+test "a tap at the button's edge swaps once, and one under Pause only opens the count" {
+  set_time_limit(5m)
+  tab = open_phone()
+  for (x, y) in [(270.0, 721.0), (270.0, 727.0), (222.0, 693.0), (319.0, 693.0), (271.0, 695.0)] {
+    expect outcome_of_tap(tab, x, y) == :swap
+  }
+
+  expect outcome_of_tap(tab, 350.0, 721.0) == :pause
+  tab.finger_down(css(".swap"), 40.0, 20.0)
+  wait(2s)
+  tab.finger_up()
+  expect offers(tab, "Cap")
+}
+
 test "nothing swaps while the count is open, and a new day begins with Cap" {
   tab = open_tab("/?ewes=1")
   for key in ["s", "p", "s"] { tab.press(key) }
