@@ -53,12 +53,12 @@ fn open_phone() -> BrowserTab {
 type Outcome = nothing | swap | pause
 
 // A finger lands on a pixel of the window, slides down by some more, and lifts after 60 ms.
-fn outcome_of_tap(tab: BrowserTab, x: F64, y: F64, slide: F64 = 0.0, finger: Int = 1) -> Outcome {
+fn outcome_of_tap(tab: BrowserTab, x: F64, y: F64, slide: F64 = 0.0) -> Outcome {
   before = tab.texts(css(".swap"))
-  tab.finger_down(css("main"), x, y, finger: finger)
-  if slide != 0.0 { tab.finger_move(css("main"), x, y + slide, finger: finger) }
+  tab.finger_down(css("main"), x, y)
+  if slide != 0.0 { tab.finger_move(css("main"), x, y + slide) }
   wait(60ms)
-  tab.finger_up(finger: finger)
+  tab.finger_up()
   wait(1s)
   has_swapped = tab.texts(css(".swap")) != before
   if tab.count(css("dialog")) == 0 {
@@ -82,6 +82,26 @@ test "a tap at the button's edge swaps once, and one under Pause only opens the 
   wait(2s)
   tab.finger_up()
   expect offers(tab, "Cap")
+}
+
+// The two buttons are side by side and of one height, and Pause leaves its taps to the browser.
+test "the button takes just the taps that Pause does, wherever they land and however they slip" {
+  set_time_limit(10m)
+  tab = open_phone()
+  (swap, pause) = (tab.bounding_box("Work Tweed"), tab.bounding_box("Pause"))
+  var taken = 0, missed = 0
+  for (edge, outward) in [(swap.y, -1.0), (swap.y + swap.height, 1.0)] {
+    for beyond in [-3.0, 1.0, 5.0, 9.0, 20.0] {
+      for slip in [0.0, 7.0, 13.0, 20.0] {
+        (y, slide) = (edge + beyond * outward, slip * outward)
+        is_tap = outcome_of_tap(tab, pause.x + 30.0, y, slide) == :pause
+        expect outcome_of_tap(tab, swap.x + 30.0, y, slide) == if is_tap { :swap } else { :nothing }
+        if is_tap { taken += 1 } else { missed += 1 }
+      }
+    }
+  }
+
+  expect taken >= 15 and missed >= 15
 }
 
 test "nothing swaps while the count is open, and a new day begins with Cap" {
