@@ -4,7 +4,7 @@ Five farms share one moor, and their 2,500 sheep are mingled all over it. You ha
 
 - **Point,** or use the arrow keys, to send the dog that you're working, who has a ring round him. The pale ground round each dog is where a sheep would see him and mind him. Keep him still and he lies down, which eases the pressure.
 - **Click,** tap or press B to bark. A tap is a finger or a pen that stays in place and is lifted within 300 ms. One that rests or drags sends him quietly.
-- **Swap** dogs with S, a right click on the moor, or the button in the bar, which names the dog that it gives you.
+- **Swap** dogs with S, a right click on the moor, or the button in the bar, which names the dog that it gives you. Like Pause, it takes a fingertip that only overlaps its edge.
 - **Scroll,** pinch or press Z and X to zoom. A close view follows the dog that you're working, and if he's in it, he still is after you turn the phone or resize the window. Two fingers only move the view, and never send him.
 - **Pause,** or press P, for the full count or a new day. After sunset you can work on by moonlight.
 
