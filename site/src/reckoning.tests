@@ -1,4 +1,6 @@
-import test_tabs { BoundingBox, BrowserTab, becomes_true, css, open_tab, role, wait }
+import test_tabs {
+  BoundingBox, BrowserTab, becomes_true, css, open_blank_tab, open_tab, role, wait,
+}
 import vectors { vec2 }
 import ./looking { brightness, color_of, open_moor, open_undrawn_moor, send_dog, twin_day }
 import ./rules/point { Vector, at }
@@ -335,4 +337,42 @@ test "tapping to bark through sunset keeps the day, and a player who means it ca
   }
 
   expect tab.texts(role(:timer)) == ["Day 2, 6:00 pm"]
+}
+
+fn encloses(outer: BoundingBox, inner: BoundingBox) -> Bool {
+  outer.x <= inner.x
+    and inner.x + inner.width <= outer.x + outer.width
+    and outer.y <= inner.y
+    and inner.y + inner.height <= outer.y + outer.height
+}
+
+// Call this as the count opens. It's left closed.
+fn expect_readable_count(tab: BrowserTab, back: Str) {
+  frame = tab.bounding_box(css(".reckoning"))
+  top = tab.bounding_boxes(css(".reckoning :is(h2, .stack > p)")) + [tab.bounding_box(back)]
+  expect top.size == 3 and top.all(part => encloses(frame, part)) and tab.is_focused(back)
+  if tab.is_visible(css(".toast")) {
+    expect tab.bounding_boxes(css(".toast")).all(toast => not top.any(part => part.overlaps(toast)))
+  }
+
+  expect tab.count(css("th")) == 5
+  expect not tab.overflows_horizontally(css(".reckoning, .reckoning :is(div, th, td, button)"))
+
+  tab.scroll_by(css(".reckoning h2"), 0.0, 2000.0)
+  expect encloses(frame, tab.bounding_box(css("summary")))
+  tab.press("enter")
+  expect tab.count(css("dialog")) == 0
+}
+
+test "on a phone the count shows all five columns, and opens at its top" {
+  set_time_limit(5m)
+  tab = open_blank_tab()
+  tab.add_touch_screen()
+  tab.visit("/")
+  for (width, height) in [(320, 568), (760, 390), (320, 290)] {
+    tab.resize(width, height)
+    tab.press("p")
+    expect tab.texts(css("tr > :last-child")) == ["In all", "500", "500", "500", "500", "500"]
+    expect_readable_count(tab, "Carry on")
+  }
 }
