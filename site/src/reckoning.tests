@@ -239,26 +239,28 @@ test "a new day is asked about first, and this one stands still until that's agr
 
 type Occasion = pause | sunset | clear_moor
 
-// Leaves the count open, and ready for a press.
-fn open_count(occasion: Occasion, device: Device) -> BrowserTab {
+// Leaves the count just as it has opened, in a window of this size.
+fn open_count(occasion: Occasion, device: Device, width: Int, height: Int) -> BrowserTab {
   address = if occasion == :sunset { "/?hour=18&ewes=1" } else { "/?ewes=1" }
   tab = open_undrawn_moor(address, has_touch: device == :finger)
   match occasion {
-    :pause => tab.press("p")
-    :sunset => wait(1m)
+    :pause => {}
+    :sunset => wait(59s)
     :clear_moor => {
       var twin = twin_day(1)
       for farm in Farm.all {
         way = shepherding.ways_to_pen(twin, farm)
         while shepherding.next_goal(twin, farm, way) is some(goal) {
           send_dog(tab, goal)
-          wait(400ms)
           for _ in 0..8 { twin.step(cap_to(goal)) }
+          if twin.phase() != :gathered { wait(400ms) }
         }
       }
     }
   }
 
+  tab.resize(width, height)
+  if occasion == :pause { tab.press("p") }
   wait(1s)
   expect tab.is_visible(heading(Phase.all[Int(occasion)]))
   tab
@@ -271,7 +273,7 @@ const finger_reach = 16.0
 // two from side to side keeps them apart.
 test "no one place is within a finger's reach of both asking and agreeing, however it's scrolled" {
   set_time_limit(20m)
-  tab = open_count(each(Occasion.all), each(Device.all))
+  tab = open_count(each(Occasion.all), each(Device.all), 320, 290)
   tab.press_in("Start a new day", "enter")
   both = css(".new-day, .confirm .danger")
   expect tab.texts(both) == ["Start a new day", "Start again"]
@@ -346,6 +348,10 @@ fn encloses(outer: BoundingBox, inner: BoundingBox) -> Bool {
     and inner.y + inner.height <= outer.y + outer.height
 }
 
+fn is_cut_off(tab: BrowserTab) -> Bool {
+  tab.overflows_horizontally(css(".reckoning, .reckoning :is(.data-table, th, td, button)"))
+}
+
 // Call this as the count opens. It's left closed.
 fn expect_readable_count(tab: BrowserTab, back: Str) {
   frame = tab.bounding_box(css(".reckoning"))
@@ -355,8 +361,7 @@ fn expect_readable_count(tab: BrowserTab, back: Str) {
     expect tab.bounding_boxes(css(".toast")).all(toast => not top.any(part => part.overlaps(toast)))
   }
 
-  expect tab.count(css("th")) == 5
-  expect not tab.overflows_horizontally(css(".reckoning, .reckoning :is(div, th, td, button)"))
+  expect tab.count(css("th")) == 5 and not is_cut_off(tab)
 
   tab.scroll_by(css(".reckoning h2"), 0.0, 2000.0)
   expect encloses(frame, tab.bounding_box(css("summary")))
@@ -375,4 +380,31 @@ test "on a phone the count shows all five columns, and opens at its top" {
     expect tab.texts(css("tr > :last-child")) == ["In all", "500", "500", "500", "500", "500"]
     expect_readable_count(tab, "Carry on")
   }
+}
+
+test "in any window, the count opens at its top and nothing in it is cut off" {
+  set_time_limit(10m)
+  tab = open_blank_tab()
+  if each(Device.all) == :finger { tab.add_touch_screen() }
+  tab.visit("/?hour=22")
+  for width in [320, 340, 360, 390, 430, 568, 760, 1280] {
+    for height in [290, 390, 568, 800] {
+      tab.resize(width, height)
+      tab.press("p")
+      expect_readable_count(tab, "Work on by moonlight")
+    }
+
+    tab.press("p")
+    tab.press_in("Keys", "enter")
+    expect tab.is_visible(css(".shortcuts")) and not is_cut_off(tab)
+    tab.press("escape")
+  }
+}
+
+test "the count that opens by itself can be read too, with no news over its top" {
+  set_time_limit(20m)
+  (occasion, back) =
+    each((Occasion.sunset, "Work on by moonlight"), (Occasion.clear_moor, "Look at the tracks"))
+  (width, height) = each((320, 290), (760, 390))
+  expect_readable_count(open_count(occasion, :finger, width, height), back)
 }
