@@ -28,7 +28,9 @@ Each pen's name hangs just south of it, with its farm's color, and off its floor
 
 One sheep in twelve cuts a rut, so that the lines don't run together into mud. The others leave faint prints, which show on grass in a close view, though hardly in heather and not from far off.
 
-The count also opens by itself, at sunset or when the moor is clear. It then ignores each click or tap that began before it had been open for one second, and a click outside never closes it. Its buttons do, and so does Escape. The keyboard never has to wait, and nor does a count that you open with Pause.
+The count opens at its top, with the focus on the button that leads back to the moor. From 320 by 290 up, all five columns show whole, and it only scrolls down.
+
+It also opens by itself, at sunset or when the moor is clear. It then ignores each click or tap that began before it had been open for one second, and a click outside never closes it. Its buttons do, and so does Escape. The keyboard never has to wait, and nor does a count that you open with Pause.
 
 "Start a new day" always asks first, since the day's count and tracks will be lost. Keeping the day has the focus, Escape keeps it too, and both lead back to the count. The day stands still throughout. "Start a new day" is on the right and "Start again" is on the left, so clicks or taps that keep landing in one place can't both ask and agree, at any pace. A reload loses the day.
 
@@ -72,7 +74,7 @@ Where the proofs stop:
 
 It's also only tested that frightened sheep bunch on the hill and in a pen, that calm ones sort themselves and find their way home, that a dog who's left on his feet behind a flock pens it, and that a scripted player who never swaps can pen all 2,500 by sunset on each of the first two days.
 
-Page tests look in the picture for the ground, walls, shadows, ewes, lambs, a watching ewe's face, both dogs, bark, tracks, contours, rings, flags, shepherds, trees and geese, read the page's text, and measure where the pens' names and the bar's figures stand. It has only been drawn on a software GPU, so its frame rate on a real one hasn't been measured.
+Page tests look in the picture for the ground, walls, shadows, ewes, lambs, a watching ewe's face, both dogs, bark, tracks, contours, rings, flags, shepherds, trees and geese, read the page's text, and measure where the pens' names, the bar's figures and the count's parts stand. It has only been drawn on a software GPU, so its frame rate on a real one hasn't been measured.
 
 ## The code
 

@@ -100,20 +100,28 @@ canvas { position: absolute; width: 100%; height: 100%; touch-action: none; curs
 
 .reckoning { width: 38rem; }
 .reckoning h2 { font: italic 1.6rem Georgia, serif; color: #f0c987; }
-.reckoning :is(th, td) { padding-inline: 0.3rem; white-space: normal; }
+.reckoning :is(th, td) { padding-inline: min(0.3rem, 1.3vw); white-space: normal; }
 .row-title { white-space: nowrap; }
+
+/* These shrink on a narrow phone, so that all five columns fit. */
+.reckoning, .confirm { padding: min(1.5rem, 4vw); }
+.reckoning td { font-size: min(1em, 4.2vw); }
+.reckoning th { font-size: min(0.875em, 3.8vw); }
 
 /* "Start a new day" keeps right of the window's middle and "Start again" keeps left of it, with more
    than a fingertip between them. So taps in one place can't press both, however the count is scrolled. */
 .reckoning .row, .confirm-buttons { flex-wrap: nowrap; align-items: stretch; justify-content: space-between; }
 .confirm-buttons { flex-direction: row-reverse; }
-:is(.reckoning .row, .confirm-buttons) button { flex: 0 1 auto; padding-inline: 0.6em; white-space: normal; overflow-wrap: anywhere; }
+:is(.reckoning .row, .confirm-buttons) button { flex: 0 1 auto; padding-inline: 0.6em; line-height: 1.15; white-space: normal; overflow-wrap: anywhere; }
 .reckoning .new-day, .confirm-buttons .danger { max-width: calc(50% - 24px); }
 
 /* The dog can be sent to the ground under a toast. */
 .toasts { --toasts-inset: auto 1rem 9rem auto; }
 .toasts, .toast { pointer-events: none; }
 .toast button { pointer-events: auto; }
+
+/* Over the count there's no bar to clear, and in a short window a toast would hide its buttons. */
+dialog .toasts { --toasts-inset: auto 1rem 1rem auto; }
 
 @media (max-width: 1270px) {
   .scoreboard { gap: 0.5rem; font-size: 0.8rem; }

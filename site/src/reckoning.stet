@@ -76,13 +76,14 @@ view FullCount() {
     <p>
       "By {clock(game.minutes)}, you had penned {@penned.with_commas()} of the {@total.with_commas()} sheep."
     </p>
-    <CountTable/>
+    // The count opens scrolled to the focus, so that has to be near its top.
     <div class="row">
       <button type="button" class="primary" autofocus on.click={game.carry_on()}>
         {way_back(game.phase)}
       </button>
       <button type="button" class="new-day" on.click={ask_for_new_day()}>"Start a new day"</button>
     </div>
+    <CountTable/>
     <details><summary>"Keys"</summary><shortcuts.Sheet commands={keys.commands()}/></details>
   </div>
 }

@@ -131,7 +131,7 @@ test "no press that begins before the count has been open for a second does anyt
   tab = open_undrawn_moor("/?hour=18&ewes=1")
 
   // This one is under way as the sun sets, and is over "Start a new day" once that has appeared.
-  under_way = vec2(720.0, 457.0)
+  under_way = vec2(720.0, 195.0)
   wait(59300ms)
   press_at(tab, under_way, device)
   expect tab.count(css("dialog")) == 0
@@ -173,7 +173,7 @@ test "the keyboard never waits, and a count that was asked for doesn't either" {
   }
 
   expect tab.count(css("dialog")) == 0
-  for pixel in [vec2(300.0, 457.0), vec2(100.0, 100.0)] {
+  for pixel in [vec2(300.0, 195.0), vec2(100.0, 100.0)] {
     tab.click("Pause")
     expect tab.is_visible("The sun has set")
     click_at(tab, pixel)
@@ -289,7 +289,7 @@ test "no one place is within a finger's reach of both asking and agreeing, howev
 test "a double click or tap only asks, though it ends on an answer" {
   set_time_limit(20m)
   tab = open_tab("/?ewes=1")
-  tab.resize(300, 330)
+  tab.resize(300, 250)
   tab.press("p")
   ask = tab.bounding_box("Start a new day")
   tab.press_in("Start a new day", "enter")
