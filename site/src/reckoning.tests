@@ -37,6 +37,24 @@ test "the count is taken at sunset, and the work can go on by moonlight" {
   expect tab.texts(role(:timer)) == ["Day 1, 7:02 pm"]
 }
 
+test "the morning after is daytime again, on the same day, and its sunset opens nothing" {
+  set_time_limit(30m)
+  tab = open_undrawn_moor("/?hour=23&ewes=1", width: 320, height: 290)
+  for (seconds, time, title, back) in [
+    (479, "6:59 am", "The sun has set", "Work on by moonlight"),
+    (1, "7:00 am", "The count so far", "Carry on"),
+    (120, "9:00 am", "The count so far", "Carry on"),
+    (599, "6:59 pm", "The count so far", "Carry on"),
+    (1, "7:00 pm", "The sun has set", "Work on by moonlight"),
+  ] {
+    wait(1s * seconds)
+    expect tab.count(css("dialog")) == 0 and tab.texts(role(:timer)) == ["Day 1, {time}"]
+    tab.press("p")
+    expect tab.texts(css("dialog h2")) == [title]
+    tab.press_in(back, "enter")
+  }
+}
+
 test "a moonlit pen is blue and dim, but not black" {
   set_time_limit(20m)
   turf = color_of(open_moor("/?hour=22"), Farm.purple.pen)
