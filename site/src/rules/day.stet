@@ -118,6 +118,11 @@ pub fn Day.minutes(self) -> Size { @ticks / ticks_per_second }
 pub fn Day.phase(self) -> Phase {
   claim (result == :gathered) == every sheep in @flock.sheep { sheep.is_in_own_pen() }
 
+  // It's never called night while the clock shows day, and after a sunset it's night until sunrise.
+  spec is_daytime = 7 * 60 <= @minutes() % (24 * 60) < 19 * 60
+  claim if is_daytime { result != :benighted }
+  claim if not is_daytime and @minutes() >= 19 * 60 { result != :gathering }
+
   if @flock.sheep.all(sheep => sheep.is_in_own_pen()) { return :gathered }
   if @minutes() >= sunset * 60 { :benighted } else { :gathering }
 }
