@@ -6,7 +6,7 @@ Five farms share one moor, and their 2,500 sheep are mingled all over it. You ha
 - **Click,** tap or press B to bark. A tap is a finger or a pen that stays in place and is lifted within 300 ms. One that rests or drags sends him quietly.
 - **Swap** dogs with S, a right click on the moor, or the button in the bar, which names the dog that it gives you. Like Pause, it takes a fingertip that only overlaps its edge.
 - **Scroll,** pinch or press Z and X to zoom. A close view follows the dog that you're working, and if he's in it, he still is after you turn the phone or resize the window. Two fingers only move the view, and never send him.
-- **Pause,** or press P, for the full count or a new day. After sunset you can work on by moonlight.
+- **Pause,** or press P, for the full count or a new day. After sunset you can work on by moonlight, and on into the next morning. It's still the same day, and from 7:00 am until 7:00 pm the count says "The count so far" again.
 
 Cap is black and white, and Tweed is tan and white and just as able. Each day begins with both lying down, Tweed 6 m east of Cap, and with Cap worked. Only the worked dog is sent or told to bark, and nothing swaps while the count is open.
 
@@ -30,7 +30,7 @@ One sheep in twelve cuts a rut, so that the lines don't run together into mud. T
 
 The count opens at its top, with the focus on the button that leads back to the moor. From 320 by 290 up, all five columns show whole, and it only scrolls down.
 
-It also opens by itself, at sunset or when the moor is clear. It then ignores each click or tap that began before it had been open for one second, and a click outside never closes it. Its buttons do, and so does Escape. The keyboard never has to wait, and nor does a count that you open with Pause.
+It also opens by itself, at the day's first sunset or when the moor is clear. A day that begins at 7:00 pm or later has had that sunset, and one that begins before sunrise hasn't. It then ignores each click or tap that began before it had been open for one second, and a click outside never closes it. Its buttons do, and so does Escape. The keyboard never has to wait, and nor does a count that you open with Pause.
 
 "Start a new day" always asks first, since the day's count and tracks will be lost. Keeping the day has the focus, Escape keeps it too, and both lead back to the count. The day stands still throughout. "Start a new day" is on the right and "Start again" is on the left, so clicks or taps that keep landing in one place can't both ask and agree, at any pace. A reload loses the day.
 
@@ -59,6 +59,7 @@ The world moves in ticks, twenty to a second. The claims about a tick are on `Da
 | A calm stranger gets out of any pen. | | All of it, for ewes and lambs, in each pen, with up to all 2,500 in it. |
 | Tracks stay. | A sheep who steps onto new ground marks it, though the mark may be too faint to see. No tick makes any ground less worn, or marks ground that has no sheep on it. | That some cut ruts deep enough to see, and that the ruts are drawn where they are. That the others' prints show on grass in a close view, and the ground beside them is unchanged. |
 | No click or tap that's meant for the dog loses the day. | No part of the page calls for a new day unless it has just asked, and the answer was yes. | That the day's loop starts over for nothing else. That a stray click can't give that answer: the count ignores its first second, a double click or tap only asks, and in windows from 320 by 290 up, there's more than a fingertip between the button that asks and the one that agrees, however the count opened or is scrolled. |
+| The count says that the sun has set only by night. | The day is never called night from 7:00 am until 7:00 pm. At any other time after its first sunset it is, unless the moor is clear. | That the count's words go by that, and that only the first sunset opens it. |
 | A finger or a pen that rests or drags never makes him bark. | | All of it. |
 
 A sheep who can't see a dog may still be jostled by neighbors who can, and while she's frightened she runs with them, but only if she can see those neighbors. An earlier fright takes up to five seconds to wear off, and for 35 more she hurries home without grazing. Only walls block her view, and hills, trees and mist don't.

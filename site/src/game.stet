@@ -34,7 +34,7 @@ pub var open_count: Opening? = none
 var screen: HTMLCanvasElement? = none
 
 // A lamb may slip out of a full pen and back, but that's only news once.
-var announced_phases = Set<Phase>()
+var has_been_clear = false
 var finished_farms = Set<Farm>()
 
 pub fn show_on(canvas: HTMLCanvasElement) { @screen = canvas }
@@ -72,7 +72,7 @@ task play {
   restart on @day_number
 
   var today = new_day(), looks = Looks(today.flock.sheep)
-  @announced_phases = Set.of([today.phase()])
+  @has_been_clear = false
   @finished_farms = Set()
   report(today)
   controls.reset(size_of(canvas))
@@ -134,7 +134,13 @@ fn report(today: Day) {
 }
 
 fn announce(today: Day) {
-  if @announced_phases.add(today.phase()) { @open_count = :by_itself }
+  is_news = match today.phase() {
+    :gathering => false
+    :benighted => today.is_at_first_sunset()
+    :gathered => not replace(edit @has_been_clear, true)
+  }
+
+  if is_news { @open_count = :by_itself }
   for farm in Farm.all {
     count = today.counts[Int(farm)]
     if count.penned == count.total() and @finished_farms.add(farm) {

@@ -21,7 +21,8 @@ const ticks_per_hour = 60 * ticks_per_second
 // If every sheep cut the ground, their lines would soon run together into mud.
 const heavy_one_in = 12
 
-// Sunset doesn't stop the work, so a day that's benighted can still end up gathered.
+// Sunset doesn't stop the work, so a day that's benighted can still end up gathered, or be gathering
+// again at sunrise.
 pub type Phase = gathering | benighted | gathered
 
 // `ticks` are counted from midnight.
@@ -124,5 +125,9 @@ pub fn Day.phase(self) -> Phase {
   claim if not is_daytime and @minutes() >= 19 * 60 { result != :gathering }
 
   if @flock.sheep.all(sheep => sheep.is_in_own_pen()) { return :gathered }
-  if @minutes() >= sunset * 60 { :benighted } else { :gathering }
+  hours = @minutes() / 60
+  if hours < sunset or sunrise <= hours % 24 < sunset { :gathering } else { :benighted }
 }
+
+// This is true for one tick. A day that's worked through the night has more sunsets.
+pub fn Day.is_at_first_sunset(self) -> Bool { @ticks == sunset * ticks_per_hour }
