@@ -1,4 +1,4 @@
-import test_tabs { BoundingBox, BrowserTab, css, wait }
+import test_tabs { BoundingBox, BrowserTab, css, open_tab, wait }
 import ./looking { open_undrawn_moor, pixel_of }
 import ./rules/point { Vector }
 
@@ -68,4 +68,13 @@ test "at any width and zoom, a pen's name is beside it, and off every floor and 
       expect_names_by_their_pens(tab)
     }
   }
+}
+
+fn is_described_with(tab: BrowserTab, sheep: Str) -> Bool {
+  tab.name_of(css("canvas")).contains("five stone pens and {sheep} sheep.")
+}
+
+test "the picture's description gives the true number of sheep" {
+  (address, sheep) = each(("/?ewes=4", "25"), ("/?hour=23&ewes=1", "10"), ("/", "2,500"))
+  expect is_described_with(open_tab(address), sheep)
 }
