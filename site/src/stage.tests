@@ -78,3 +78,10 @@ test "the picture's description gives the true number of sheep" {
   (address, sheep) = each(("/?ewes=4", "25"), ("/?hour=23&ewes=1", "10"), ("/", "2,500"))
   expect is_described_with(open_tab(address), sheep)
 }
+
+test "whatever flock the address asks for, the description agrees with the bar" (ewes: u16) {
+  set_time_limit(5m)
+  tab = open_tab("/?ewes={ewes % 410}")
+  on_hill = tab.texts(css(".rest")).filter_map(words => words.replace(" on the hill", "").to_int())
+  expect on_hill.size == 5 and is_described_with(tab, on_hill.sum().with_commas())
+}
