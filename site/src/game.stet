@@ -33,6 +33,8 @@ pub var phase = Phase.gathering
 pub var open_count: Opening? = none
 var screen: HTMLCanvasElement? = none
 
+pub live sheep_in_all = @counts.sum(count => count.total())
+
 // A lamb may slip out of a full pen and back, but that's only news once.
 var has_been_clear = false
 var finished_farms = Set<Farm>()

@@ -69,12 +69,11 @@ pub view Reckoning(opening: Opening) {
 
 view FullCount() {
   live penned = game.counts.sum(count => Int(count.penned))
-  live total = game.counts.sum(count => count.total())
 
   <div class="stack">
     <h2>{heading(game.phase)}</h2>
     <p>
-      "By {clock(game.minutes)}, you had penned {@penned.with_commas()} of the {@total.with_commas()} sheep."
+      "By {clock(game.minutes)}, you had penned {@penned.with_commas()} of the {game.sheep_in_all.with_commas()} sheep."
     </p>
     // The count opens scrolled to the focus, so that has to be near its top.
     <div class="row">

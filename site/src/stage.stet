@@ -16,7 +16,7 @@ pub view Stage() {
   <div class="stage">
     <canvas
       role="img"
-      aria-label="A moor seen from above, with five stone pens and 2,500 sheep. The dog that you're working runs to the pointer, and barks at a click. A right click swaps dogs."
+      aria-label="A moor seen from above, with five stone pens and {game.sheep_in_all.with_commas()} sheep. The dog that you're working runs to the pointer, and barks at a click. A right click swaps dogs."
       on.mount={game.show_on(element)}
       on.pointerdown={controls.press(event)}
       on.pointermove={controls.move(event)}
