@@ -5,8 +5,16 @@ Five farms share one moor, and their 2,500 sheep are mingled all over it. You ha
 - **Point,** or use the arrow keys, to send the dog that you're working, who has a ring round him. The pale ground round each dog is where a sheep would see him and mind him. Keep him still and he lies down, which eases the pressure.
 - **Click,** tap or press B to bark. A tap is a finger or a pen that stays in place and is lifted within 300 ms. One that rests or drags sends him quietly.
 - **Swap** dogs with S, a right click on the moor, or the button in the bar, which names the dog that it gives you. Like Pause, it takes a fingertip that only overlaps its edge.
-- **Scroll,** pinch or press Z and X to zoom. A close view follows the dog that you're working, and if he's in it, he still is after you turn the phone or resize the window. Two fingers only move the view, and never send him.
+- **Scroll,** pinch or press Z and X to zoom. A close view follows the dog that you're working, and if he's in it, he still is after you turn the phone or resize the window. Two fingers only move the view.
 - **Pause,** or press P, for the full count or a new day. After sunset you can work on by moonlight, and on into the next morning. It's still the same day, and from 7:00 am until 7:00 pm the count says "The count so far" again.
+
+Five things may surprise you:
+
+- **A mouse leads the dog along** on its way to the swap button. S and a right click leave him where he is.
+- **A pinch whose second finger is late sends him** to the first, which looks like a resting finger until then.
+- **A resting finger or mouse near the edge of a close view runs him on,** since the view slides and new ground comes under it.
+- **Pause and zoom ignore a tap while another finger is down.** The swap button takes it.
+- **The second half of a double tap on "Carry on" reaches the moor,** so he barks and runs to the ground under the button.
 
 Cap is black and white, and Tweed is tan and white and just as able. Each day begins with both lying down, Tweed 6 m east of Cap, and with Cap worked. Only the worked dog is sent or told to bark, and nothing swaps while the count is open.
 
@@ -34,7 +42,7 @@ It also opens by itself, at the day's first sunset or when the moor is clear. A 
 
 "Start a new day" always asks first, since the day's count and tracks will be lost. Keeping the day has the focus, Escape keeps it too, and both lead back to the count. The day stands still throughout. "Start a new day" is on the right and "Start again" is on the left, so clicks or taps that keep landing in one place can't both ask and agree, at any pace. A reload loses the day.
 
-A shepherd calls in the farm's own sheep when they come near the gate, and keeps its ewes from leaving. In a pen, a frightened sheep crowds with those in the same pen whom she can see, of any farm. Those inside and those outside don't draw each other through the gate. Strangers walk out again once they're calm, shouldering through if the pen is full. With no dog near, each ewe and lamb is out within two minutes. For a late start or a smaller flock, add `?hour=17` or `?ewes=40` (for each farm, up to 400) to the address.
+A shepherd calls in the farm's own sheep when they come near the gate, and keeps its ewes from leaving. In a pen, a frightened sheep crowds with those in the same pen whom she can see, of any farm. Those inside and those outside don't draw each other through the gate. Strangers walk out again once they're calm, shouldering through if the pen is full. With no dog near, each ewe and lamb is out within two minutes, though a throng that's grazing outside the gate may jostle one back in for a moment. For a late start or a smaller flock, add `?hour=17` or `?ewes=40` (for each farm, up to 400) to the address.
 
 It's written in Stet, and needs a browser that has WebGPU.
 
@@ -58,7 +66,7 @@ The world moves in ticks, twenty to a second. The claims about a tick are on `Da
 | Walls and pens hold. | No sheep's step crosses a wall, and no ewe leaves her own pen. | That the boundary has no gap, and that a pen's only gap is its gate. |
 | A calm stranger gets out of any pen. | | All of it, for ewes and lambs, in each pen, with up to all 2,500 in it. |
 | Tracks stay. | A sheep who steps onto new ground marks it, though the mark may be too faint to see. No tick makes any ground less worn, or marks ground that has no sheep on it. | That some cut ruts deep enough to see, and that the ruts are drawn where they are. That the others' prints show on grass in a close view, and the ground beside them is unchanged. |
-| No click or tap that's meant for the dog loses the day. | No part of the page calls for a new day unless it has just asked, and the answer was yes. | That the day's loop starts over for nothing else. That a stray click can't give that answer: the count ignores its first second, a double click or tap only asks, and in windows from 320 by 290 up, there's more than a fingertip between the button that asks and the one that agrees, however the count opened or is scrolled. |
+| No click or tap that's meant for the dog loses the day. | No part of the page calls for a new day unless it has just asked, and the answer was yes. | That the day's loop starts over for nothing else. That a stray click can't give that answer: the count ignores its first second, a double click or tap only asks, and in 24 windows from 320 by 290 up, there's more than a fingertip between the button that asks and the one that agrees, however the count opened or is scrolled. |
 | The count says that the sun has set only by night. | The day is never called night from 7:00 am until 7:00 pm. At any other time after its first sunset it is, unless the moor is clear. | That the count's words go by that, and that only the first sunset opens it. |
 | A finger or a pen that rests or drags never makes him bark. | | All of it. |
 
@@ -71,7 +79,7 @@ Where the proofs stop:
 - **Fear.** A dog who reached nobody would keep every claim too. How far he reaches, that he presses harder when he's nearer, and how soon a fright wears off are only tested.
 - **Watching.** The claims go by the walls that the page hands to `Looks.step`. It hands over the day's own, but no claim or test checks that.
 - **Panics.** The claims are about calls that return. An index or a sum that isn't proved safe is checked at run time.
-- **The page.** That it steps the day, obeys the player, keeps the worked dog in view as he runs and as the window changes, and marks the other is only tested. No test can see the browser's own menu, so none checks that a right click opens none. Nothing about the picture is proved.
+- **The page.** That it steps the day, obeys the player, keeps the worked dog in view as he runs and as the window changes, and marks the other is only tested. No test can see the browser's own menu, so none checks that a right click opens none. A test's finger is a point, so a wider fingertip has only been tried by hand, in Chromium. Nothing about the picture is proved.
 
 It's also only tested that frightened sheep bunch on the hill and in a pen, that calm ones sort themselves and find their way home, that a dog who's left on his feet behind a flock pens it, and that a scripted player who never swaps can pen all 2,500 by sunset on each of the first two days.
 
