@@ -39,15 +39,15 @@ pub fn jostling(sheep: Sheep, company: Company, wanted: Vector) -> Vector {
     :follow_mother(_) | :flee(_) | :flee_both(_, _) | :huddle => vec2(0.0, 0.0)
   }
 
-  is_leaving_pen = sheep.intent is :go_home and pens.pen_at(sheep.body.at) is not none
-  if is_leaving_pen { shouldering(push, wanted) } else { push }
+  if sheep.intent is :go_home { shouldering(sheep.body.at, push, wanted) } else { push }
 }
 
-// A full pen has no room to step round anyone, and could push back as hard as she walks. So she
-// shoulders through. The others can turn her aside or slow her, but they can't stop her.
-fn shouldering(push: Vector, wanted: Vector) -> Vector {
+// A full pen has no room to step round anyone, and could push back as hard as she walks. So a
+// stranger shoulders through. The others can turn her aside or slow her, but they can't stop her.
+fn shouldering(here: Point, push: Vector, wanted: Vector) -> Vector {
   setback = -push.dot(wanted) / max(wanted.length_squared(), 0.01)
-  push + wanted * max(setback - worst_setback, 0.0)
+  if setback <= worst_setback or pens.pen_at(here) is none { return push }
+  push + wanted * (setback - worst_setback)
 }
 
 fn sidestep(velocity: Vector, wanted: Vector) -> Vector {
