@@ -38,11 +38,11 @@ One sheep in twelve cuts a rut, so that the lines don't run together into mud. T
 
 The count opens at its top, with the focus on the button that leads back to the moor. From 320 by 290 up, all five columns show whole, and it only scrolls down.
 
-It also opens by itself, at the day's first sunset or when the moor is clear. A day that begins at 7:00 pm or later has had that sunset, and one that begins before sunrise hasn't. It then ignores each click or tap that began before it had been open for one second, and a click outside never closes it. Its buttons do, and so does Escape. The keyboard never has to wait, and nor does a count that you open with Pause.
+It also opens by itself, at the day's first sunset or when the moor is clear. It then ignores each click or tap that began before it had been open for one second, and a click outside never closes it. Its buttons do, and so does Escape. The keyboard never has to wait, and nor does a count that you open with Pause.
 
 "Start a new day" always asks first, since the day's count and tracks will be lost. Keeping the day has the focus, Escape keeps it too, and both lead back to the count. The day stands still throughout. "Start a new day" is on the right and "Start again" is on the left, so clicks or taps that keep landing in one place can't both ask and agree, at any pace. A reload loses the day.
 
-A shepherd calls in the farm's own sheep when they come near the gate, and keeps its ewes from leaving. In a pen, a frightened sheep crowds with those in the same pen whom she can see, of any farm. Those inside and those outside don't draw each other through the gate. Strangers walk out again once they're calm, shouldering through if the pen is full. With no dog near, each ewe and lamb is out within two minutes, though a throng that's grazing outside the gate may jostle one back in for a moment. For a late start or a smaller flock, add `?hour=17` or `?ewes=40` (for each farm, up to 400) to the address.
+A shepherd calls in the farm's own sheep when they come near the gate, and keeps its ewes from leaving. In a pen, a frightened sheep crowds with those in the same pen whom she can see, of any farm. Those inside and those outside don't draw each other through the gate. Strangers walk out again once they're calm, shouldering through if the pen is full. With no dog near, each ewe and lamb is out within two minutes, though a throng that's grazing outside the gate may jostle one back in for a moment. For a late start or a smaller flock, add `?hour=17` or `?ewes=40` (for each farm, up to 400) to the address. A day that begins at 7:00 pm or later has had its first sunset, and one that begins before sunrise hasn't.
 
 It's written in Stet, and needs a browser that has WebGPU.
 

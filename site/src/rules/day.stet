@@ -21,8 +21,8 @@ const ticks_per_hour = 60 * ticks_per_second
 // If every sheep cut the ground, their lines would soon run together into mud.
 const heavy_one_in = 12
 
-// Sunset doesn't stop the work, so a day that's benighted can still end up gathered, or be gathering
-// again at sunrise.
+// Sunset doesn't stop the work, so a day that's benighted can still end up gathered, or be
+// gathering again at sunrise.
 pub type Phase = gathering | benighted | gathered
 
 // `ticks` are counted from midnight.
