@@ -9,8 +9,8 @@ import ../rules/moor { Moor }
 import ../rules/orders { Orders }
 import ../rules/pace { tick_seconds, ticks_per_second }
 import ../rules/point { Point, at }
+import ../rules/samples { off, open_ground }
 
-const open_ground = at(250.0, 70.0)
 const far_away = at(0.0, 0.0)
 const east = vec2(1, 0)
 const north = vec2(0, -1)
@@ -41,8 +41,6 @@ fn Pasture.new(cap: Point, tweed: Point = far_away, has_lamb: Bool = false) -> P
   dogs = each_dog(name => Dog(given.posts.of(name).at))
   Pasture { moor: Moor(), looks: Looks(flock.sheep), flock, dogs, given }
 }
-
-fn off(across: F64, down: F64) -> Point { at(250.0 + across, 70.0 + down) }
 
 // The last sheep's frames, for some ticks.
 fn Pasture.film(edit self, ticks: Int) -> List<Shot> {

@@ -6,18 +6,10 @@ import ./flock { Flock }
 import ./mind { Fear }
 import ./moor { Moor }
 import ./pace { tick_seconds, ticks_per_second }
+import ./samples { barking_at, off, open_ground }
 import ./sheep { Sheep }
 import ./shepherding { alone, far_dog }
 import ./walls
-
-// There's no wall within 25 m of here, and no shepherd's call.
-const open_ground = at(250.0, 70.0)
-
-fn barking_at(place: Point) -> Dog {
-  var dog = Dog(place)
-  dog.bark()
-  dog
-}
 
 fn standing_at(place: Point) -> Dog {
   var dog = barking_at(place)
@@ -25,9 +17,7 @@ fn standing_at(place: Point) -> Dog {
   dog
 }
 
-fn standing_off(east: F64, south: F64) -> Dog {
-  standing_at(Point.near(open_ground.meters() + vec2(east, south)))
-}
+fn standing_off(east: F64, south: F64) -> Dog { standing_at(off(east, south)) }
 
 fn ewes_at(places: [Point]) -> Flock {
   var flock = Flock()

@@ -1,16 +1,13 @@
 import ./brace { Name }
 import ./day { Day }
-import ./farms { Farm }
 import ./orders { Orders }
 import ./point { at }
-import ./sheep { Birth }
+import ./samples { ewe_of, open_ground }
 import ./shepherding { alone, far_dog, stirred }
 import ./tracks
 
-const open_ground = at(250.0, 70.0)
-
 fn ewe_heading(heading: Vector) -> Sheep {
-  ewe = Sheep(Birth { farm: :green, patch: Farm.green.summit }, open_ground)
+  ewe = ewe_of(:green, open_ground)
   Sheep { ..ewe, body: Body { ..ewe.body, heading } }
 }
 

@@ -1,12 +1,7 @@
 import ./point { at }
+import ./samples { barking_at }
 
 fn dyke() -> List<Wall> { [Wall.through([at(50.0, 40.0), at(50.0, 60.0)])] }
-
-fn barking_at(place: Point) -> Dog {
-  var dog = Dog(place)
-  dog.bark()
-  dog
-}
 
 test "a dog that's right behind a wall isn't seen, but a farther one past its end is" {
   expect look_for_dog(dyke(), at(48.0, 50.0), barking_at(at(52.0, 50.0))) is none

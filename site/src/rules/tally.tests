@@ -1,14 +1,11 @@
-import ./point { Point }
-import ./sheep { Birth }
-
-fn ewe(farm: Farm, place: Point) -> Sheep { Sheep(Birth { farm, patch: farm.summit }, place) }
+import ./samples { ewe_of }
 
 test "a sheep in a neighbor's pen is still counted under her own farm" {
   found = count_all([
-    ewe(:red, Farm.blue.pen),
-    ewe(:red, Farm.red.pen),
-    ewe(:red, Farm.red.pen),
-    ewe(:blue, pens.outside_gate(:blue, 0.0)),
+    ewe_of(:red, Farm.blue.pen),
+    ewe_of(:red, Farm.red.pen),
+    ewe_of(:red, Farm.red.pen),
+    ewe_of(:blue, pens.outside_gate(:blue, 0.0)),
   ])
 
   expect found
