@@ -1,5 +1,6 @@
 import test_tabs { css, wait }
-import ./looking { open_moor, open_undrawn_moor, send_dog }
+import ./helpers/tabs { open_moor, open_undrawn_moor }
+import ./helpers/working { send_dog }
 import ./rules/point { at }
 
 test "the advice waits for the dog to move, and then goes on" with test_tabs {

@@ -1,7 +1,8 @@
 import test_tabs { TestColor, css, open_tab, role, wait }
-import ./looking {
-  brightness, color_of, play_both, twin_day, dye_of, look, open_moor, pixel_of, send_dog, shows_dog,
-}
+import ./helpers/pixels { brightness, color_of, dye_of, pixel_of, shows_cap }
+import ./helpers/tabs { draw_frame, open_moor }
+import ./helpers/twin { send_cap_with_twin, twin_day }
+import ./helpers/working { barks, click, send_dog }
 import ./picture/geese
 import ./rules/brace { Name }
 import ./rules/day { Day }
@@ -58,7 +59,7 @@ test "each farm's ewes and lambs are drawn in its dye, where they've walked to" 
   set_time_limit(20m)
   tab = open_moor()
   var twin = twin_day()
-  play_both(tab, edit twin, at(188.0, 108.0), 12)
+  send_cap_with_twin(tab, edit twin, at(188.0, 108.0), 12)
   for farm in Farm.all {
     for is_lamb in [false, true] {
       body = resting(twin, farm, is_lamb).body
@@ -71,11 +72,11 @@ test "the dog runs to the pointer" {
   set_time_limit(20m)
   tab = open_moor("/?ewes=1")
   goal = at(230.0, 30.0)
-  expect shows_dog(tab, Name.cap.start) and not shows_dog(tab, goal)
+  expect shows_cap(tab, Name.cap.start) and not shows_cap(tab, goal)
   send_dog(tab, goal)
   wait(3s)
-  look(tab)
-  expect shows_dog(tab, goal) and not shows_dog(tab, Name.cap.start)
+  draw_frame(tab)
+  expect shows_cap(tab, goal) and not shows_cap(tab, Name.cap.start)
 }
 
 test "a bark lights the ground from which the dog is seen, but not behind a wall" {
@@ -83,15 +84,12 @@ test "a bark lights the ground from which the dog is seen, but not behind a wall
   tab = open_moor("/?ewes=1")
   send_dog(tab, at(215.0, 14.0))
   wait(5s)
-  look(tab)
+  draw_frame(tab)
 
   // Both are too far off for any dog but a barking one, and the second is beyond the boundary.
   (in_sight, hidden) = (at(262.0, 14.0), at(260.0, 0.5))
-  (sight_before, hidden_before) = (color_of(tab, in_sight), color_of(tab, hidden))
-  tab.pointer_down()
-  tab.pointer_up()
-  look(tab)
-  expect brightness(color_of(tab, in_sight)) > brightness(sight_before) + 5
+  hidden_before = color_of(tab, hidden)
+  expect barks(tab, in_sight, () => click(tab, at(215.0, 14.0)))
   expect (brightness(color_of(tab, hidden)) - brightness(hidden_before)).abs() <= 2
 }
 
@@ -99,15 +97,15 @@ test "zooming in enlarges the dog where he lies, and he still runs to the pointe
   set_time_limit(20m)
   tab = open_moor("/?ewes=1")
   beside = at(187.0, 110.5)
-  expect not shows_dog(tab, beside)
+  expect not shows_cap(tab, beside)
   for _ in 0..3 { tab.click("Zoom in") }
-  look(tab)
-  expect shows_dog(tab, beside)
+  draw_frame(tab)
+  expect shows_cap(tab, beside)
 
   send_dog(tab, at(240.0, 100.0))
   wait(2s)
-  look(tab)
-  expect shows_dog(tab, at(240.0, 100.0)) and not shows_dog(tab, beside)
+  draw_frame(tab)
+  expect shows_cap(tab, at(240.0, 100.0)) and not shows_cap(tab, beside)
 }
 
 test "the wheel and a pinch both zoom" {
@@ -150,7 +148,7 @@ test "running sheep leave pale tracks in the heather, which outlast the loss of 
   wait(3s)
   tab.lose_gpu(1s)
   wait(3s)
-  look(tab)
+  draw_frame(tab)
 
   // A purple contour may be drawn over a track, so each place is compared with how it was.
   for (place, before) in unworn {
@@ -186,8 +184,8 @@ test "a tree stands by the beck, and geese fly over" {
 
   overhead = Point.near(geese.skein(7 * 60 + 35.8)[5].at.to_f64())
   wait(35s)
-  look(tab)
+  draw_frame(tab)
   goose = color_of(tab, overhead)
-  look(tab)
+  draw_frame(tab)
   expect brightness(goose) > brightness(color_of(tab, overhead)) + 40
 }

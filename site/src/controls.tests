@@ -1,7 +1,7 @@
 import test_tabs { css, wait }
-import ./looking {
-  brightness, color_of, look, open_moor, pixel_in_view, pixel_of, send_dog, shows_dog,
-}
+import ./helpers/pixels { brightness, pixel_in_view, pixel_of, shows_cap }
+import ./helpers/tabs { draw_frame, open_moor }
+import ./helpers/working { barks, send_dog }
 import ./rules/brace { Name }
 import ./rules/point { at }
 
@@ -19,15 +19,15 @@ test "a pinch leaves the dog where he lies, and a finger that's alone sends him"
   tab.finger_move(css("canvas"), 220.0, 390.0)
   wait(1s)
   tab.finger_up()
-  look(tab)
-  expect shows_dog(tab, Name.cap.start)
+  draw_frame(tab)
+  expect shows_cap(tab, Name.cap.start)
 
   place = at(230.0, 30.0)
   pixel = pixel_of(tab, place)
   tab.finger_down(css("canvas"), pixel.x, pixel.y)
   wait(3s)
-  look(tab)
-  expect shows_dog(tab, place) and not shows_dog(tab, Name.cap.start)
+  draw_frame(tab)
+  expect shows_cap(tab, place) and not shows_cap(tab, Name.cap.start)
 }
 
 test "a click makes the dog bark, even though the mouse is moving" {
@@ -35,16 +35,11 @@ test "a click makes the dog bark, even though the mouse is moving" {
   tab = open_moor("/?ewes=1")
   send_dog(tab, at(215.0, 14.0))
   wait(5s)
-  look(tab)
-
-  // This is too far off for any dog but a barking one.
-  far_off = at(262.0, 14.0)
-  before = brightness(color_of(tab, far_off))
-  tab.pointer_down()
-  send_dog(tab, at(219.0, 14.0))
-  tab.pointer_up()
-  look(tab)
-  expect brightness(color_of(tab, far_off)) > before + 5
+  expect barks(tab, at(262.0, 14.0), () => {
+    tab.pointer_down()
+    send_dog(tab, at(219.0, 14.0))
+    tab.pointer_up()
+  })
 }
 
 test "a finger that has rested lifts quietly, and a tap makes the dog bark" {
@@ -54,18 +49,14 @@ test "a finger that has rested lifts quietly, and a tap makes the dog bark" {
   pixel = pixel_of(tab, place)
   tab.finger_down(css("canvas"), pixel.x, pixel.y)
   wait(5s)
-  look(tab)
-  expect shows_dog(tab, place)
-  before = brightness(color_of(tab, far_off))
-  tab.finger_up()
-  look(tab)
-  expect (brightness(color_of(tab, far_off)) - before).abs() <= 2
-
-  tab.finger_down(css("canvas"), pixel.x, pixel.y)
-  wait(300ms)
-  tab.finger_up()
-  look(tab)
-  expect brightness(color_of(tab, far_off)) > before + 5
+  draw_frame(tab)
+  expect shows_cap(tab, place)
+  expect not barks(tab, far_off, () => tab.finger_up())
+  expect barks(tab, far_off, () => {
+    tab.finger_down(css("canvas"), pixel.x, pixel.y)
+    wait(300ms)
+    tab.finger_up()
+  })
 }
 
 test "turning a phone keeps the worked dog in view, where he lay" {
@@ -89,7 +80,7 @@ test "turning a phone keeps the worked dog in view, where he lay" {
     }
 
     wait(800ms)
-    look(tab)
+    draw_frame(tab)
     (box, pixel) = (tab.bounding_box(css("canvas")), pixel_in_view(tab, place))
     expect 0.0 < pixel.x < box.width and 0.0 < pixel.y < box.height
     expect brightness(tab.color_at(css("canvas"), pixel.x, pixel.y)) < 42

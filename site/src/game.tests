@@ -1,30 +1,13 @@
 // Working both dogs, from the player's hand to the picture.
 import test_tabs { BrowserTab, css, wait }
 import vectors { vec2 }
-import ./looking {
-  brightness, color_of, look, middle_of, open_moor, pixel_in_view, pixel_of, send_dog, shows_dog,
-  shows_tweed,
-}
+import ./helpers/boxes { middle_of }
+import ./helpers/pixels { brightness, color_of, pixel_in_view, pixel_of, shows_cap, shows_tweed }
+import ./helpers/tabs { draw_frame, open_moor }
+import ./helpers/working { barks, click, send_dog }
 import ./rules/point { Point, at }
 
 with test_tabs
-
-// Whether these steps light up some ground, which should be too far off for any but a barking dog.
-fn barks(tab: BrowserTab, far_off: Point, steps: fn()) -> Bool {
-  look(tab)
-  before = brightness(color_of(tab, far_off))
-  steps()
-  look(tab)
-  change = brightness(color_of(tab, far_off)) - before
-  expect change > 5 or change.abs() <= 2
-  change > 5
-}
-
-fn click(tab: BrowserTab, place: Point) {
-  send_dog(tab, place)
-  tab.pointer_down()
-  tab.pointer_up()
-}
 
 // The rim of a dog's pale ground is 34 m off while he's on his feet. This looks to the south.
 fn is_on_his_feet(tab: BrowserTab, place: Point) -> Bool {
@@ -41,21 +24,21 @@ test "Cap alone obeys a click, and when he's left running he holds that place un
   wait(400ms)
   tab.press("s")
   wait(1m)
-  look(tab)
-  expect shows_dog(tab, post) and is_on_his_feet(tab, post)
+  draw_frame(tab)
+  expect shows_cap(tab, post) and is_on_his_feet(tab, post)
   expect shows_tweed(tab, Name.tweed.start) and not is_on_his_feet(tab, Name.tweed.start)
 
   tab.press("s")
   wait(5s)
-  look(tab)
-  expect shows_dog(tab, post) and is_on_his_feet(tab, post)
+  draw_frame(tab)
+  expect shows_cap(tab, post) and is_on_his_feet(tab, post)
 
   tab.press("right")
   wait(4s)
   tab.press("s")
   wait(1m)
-  look(tab)
-  expect shows_dog(tab, at(93.0, 108.0)) and not is_on_his_feet(tab, at(93.0, 108.0))
+  draw_frame(tab)
+  expect shows_cap(tab, at(93.0, 108.0)) and not is_on_his_feet(tab, at(93.0, 108.0))
   expect shows_tweed(tab, Name.tweed.start)
 }
 
@@ -72,21 +55,21 @@ test "after a right click, the mouse steers nobody until it comes near the new d
     wait(1s)
   }
 
-  look(tab)
-  expect shows_dog(tab, cap) and shows_tweed(tab, tweed)
+  draw_frame(tab)
+  expect shows_cap(tab, cap) and shows_tweed(tab, tweed)
 
   near = pixel_of(tab, tweed) + vec2(39.0, 0.0)
   tab.point_at(css("canvas"), near.x, near.y)
   send_dog(tab, at(30.0, 60.0))
   wait(7s)
-  look(tab)
-  expect shows_dog(tab, cap) and shows_tweed(tab, at(30.0, 60.0))
+  draw_frame(tab)
+  expect shows_cap(tab, cap) and shows_tweed(tab, at(30.0, 60.0))
 
   tab.right_click(css("canvas"))
   expect not barks(tab, at(370.0, 68.0), () => click(tab, at(215.0, 14.0)))
   wait(7s)
   expect barks(tab, at(258.0, 14.0), () => click(tab, at(215.0, 14.0)))
-  expect shows_dog(tab, at(215.0, 14.0)) and shows_tweed(tab, at(30.0, 60.0))
+  expect shows_cap(tab, at(215.0, 14.0)) and shows_tweed(tab, at(30.0, 60.0))
 }
 
 test "on a phone, a finger that rests through a swap gives no order, and a tap on the marker does" {
@@ -95,7 +78,8 @@ test "on a phone, a finger that rests through a swap gives no order, and a tap o
   (cap, tweed) = (at(37.0, 108.0), Name.tweed.start)
   for _ in 0..25 { tab.press("left") }
   wait(6s)
-  expect tab.texts(css(".marker")) == ["Tweed"] and middle_of(tab, css(".marker")).x > 330.0
+  expect tab.texts(css(".marker")) == ["Tweed"]
+    and middle_of(tab.bounding_box(css(".marker"))).x > 330.0
 
   on_cap = pixel_in_view(tab, cap)
   tab.finger_down(css("canvas"), on_cap.x, on_cap.y)
@@ -104,7 +88,8 @@ test "on a phone, a finger that rests through a swap gives no order, and a tap o
   tab.finger_up(finger: 2)
   wait(1s)
   expect 40.0 < pixel_in_view(tab, tweed).x < 350.0
-  expect tab.texts(css(".marker")) == ["Cap"] and middle_of(tab, css(".marker")).x < 60.0
+  expect tab.texts(css(".marker")) == ["Cap"]
+    and middle_of(tab.bounding_box(css(".marker"))).x < 60.0
 
   // This ground is too far off for Tweed, unless he barks.
   far_off = at(170.0, 145.0)
@@ -114,7 +99,7 @@ test "on a phone, a finger that rests through a swap gives no order, and a tap o
   expect shows_tweed(tab, tweed) and tab.is_visible("Tweed is waiting for you")
 
   // The finger's place is turned into meters before the view can follow him.
-  on_marker = middle_of(tab, css(".marker"))
+  on_marker = middle_of(tab.bounding_box(css(".marker")))
   goal = Point.near(tweed.meters() + (on_marker - pixel_in_view(tab, tweed)) * (224.0 / 668.0))
   expect barks(tab, far_off, () => {
     tab.finger_down(css("canvas"), on_marker.x, on_marker.y)
@@ -122,11 +107,11 @@ test "on a phone, a finger that rests through a swap gives no order, and a tap o
   })
 
   wait(4s)
-  look(tab)
+  draw_frame(tab)
   expect shows_tweed(tab, goal)
 
   tab.press("s")
   wait(1s)
-  look(tab)
-  expect shows_dog(tab, cap) and not is_on_his_feet(tab, cap)
+  draw_frame(tab)
+  expect shows_cap(tab, cap) and not is_on_his_feet(tab, cap)
 }

@@ -1,5 +1,6 @@
 import test_tabs { BrowserTab, css, wait }
-import ./looking { brightness, look, open_moor, pixel_of, shows_dog }
+import ./helpers/pixels { brightness, pixel_of, shows_cap }
+import ./helpers/tabs { draw_frame, open_moor }
 import ./rules/brace { Name }
 import ./rules/point { at }
 
@@ -10,10 +11,10 @@ test "the keys send the dog, even when they're held, and zoom and pause" with te
   tab.key_down("right")
   for _ in 0..3 { tab.key_repeat("right") }
   tab.key_up("right")
-  expect not shows_dog(tab, at(205.0, 114.0))
+  expect not shows_cap(tab, at(205.0, 114.0))
   wait(2s)
-  look(tab)
-  expect shows_dog(tab, at(205.0, 114.0))
+  draw_frame(tab)
+  expect shows_cap(tab, at(205.0, 114.0))
 
   tab.press("z")
   expect tab.is_enabled("Zoom out")
@@ -38,7 +39,7 @@ test "a close view keeps the dog in sight, as he runs flat out and where he stop
   for _ in 0..14 { tab.press("down") }
   for pause in [600ms, 4s] {
     wait(pause)
-    look(tab)
+    draw_frame(tab)
     rows = rows_with_dog(tab)
     expect rows.size >= 3 and rows.all(row => row < 550.0)
   }

@@ -1,10 +1,11 @@
-import test_tabs {
-  BoundingBox, BrowserTab, becomes_true, css, open_blank_tab, open_tab, role, wait,
-}
+import test_tabs { BrowserTab, becomes_true, css, open_tab, role, wait }
 import vectors { vec2 }
-import ./looking { brightness, color_of, open_moor, open_undrawn_moor, send_dog, twin_day }
+import ./helpers/boxes { encloses, middle_of }
+import ./helpers/pixels { brightness, color_of }
+import ./helpers/tabs { open_moor, open_undrawn_moor, open_without_gpu }
+import ./helpers/twin { all_but_clear_moor, order_time, pen_farm, twin_day }
+import ./helpers/working { send_dog }
 import ./rules/point { Vector, at }
-import ./rules/shepherding { cap_to }
 
 with test_tabs
 
@@ -66,13 +67,8 @@ test "each full pen is announced, and the last one ends the gather" {
   tab = open_moor("/?ewes=1")
   var twin = twin_day(1)
   for farm in Farm.all {
-    way = shepherding.ways_to_pen(twin, farm)
-    while shepherding.next_goal(twin, farm, way) is some(goal) {
-      send_dog(tab, goal)
-      wait(400ms)
-      for _ in 0..8 { twin.step(cap_to(goal)) }
-    }
-
+    pen_farm(tab, edit twin, farm)
+    if twin.phase() == :gathered { wait(order_time) }
     expect tab.has_text(css(".toasts"), "All of {farm.title}'s sheep are in.")
 
     // The dog can still be sent to the ground under the news.
@@ -115,8 +111,6 @@ fn click_at(tab: BrowserTab, pixel: Vector, device: Device = :mouse) {
   press_at(tab, pixel, device)
   let_go(tab, device)
 }
-
-fn middle_of(box: BoundingBox) -> Vector { vec2(box.x + box.width / 2.0, box.y + box.height / 2.0) }
 
 // Returns just as the count opens.
 fn open_at_sunset() -> BrowserTab {
@@ -207,17 +201,9 @@ test "the keyboard never waits, and a count that was asked for doesn't either" {
 test "a press that's held while the last sheep is penned asks nothing when it's let go" {
   set_time_limit(20m)
   tab = open_undrawn_moor("/?ewes=1")
-  var twin = twin_day(1)
-  for farm in Farm.all {
-    way = shepherding.ways_to_pen(twin, farm)
-    while shepherding.next_goal(twin, farm, way) is some(goal) {
-      send_dog(tab, goal)
-      for _ in 0..8 { twin.step(cap_to(goal)) }
-      if twin.phase() == :gathered { tab.pointer_down() }
-      wait(400ms)
-    }
-  }
-
+  all_but_clear_moor(tab)
+  tab.pointer_down()
+  wait(order_time)
   expect tab.is_visible("The moor is clear")
   wait(2s)
   tab.point_at("Start a new day", 20.0, 10.0)
@@ -264,17 +250,7 @@ fn open_count(occasion: Occasion, device: Device, width: Int, height: Int) -> Br
   match occasion {
     :pause => {}
     :sunset => wait(59s)
-    :clear_moor => {
-      var twin = twin_day(1)
-      for farm in Farm.all {
-        way = shepherding.ways_to_pen(twin, farm)
-        while shepherding.next_goal(twin, farm, way) is some(goal) {
-          send_dog(tab, goal)
-          for _ in 0..8 { twin.step(cap_to(goal)) }
-          if twin.phase() != :gathered { wait(400ms) }
-        }
-      }
-    }
+    :clear_moor => all_but_clear_moor(tab)
   }
 
   tab.resize(width, height)
@@ -359,13 +335,6 @@ test "tapping to bark through sunset keeps the day, and a player who means it ca
   expect tab.texts(role(:timer)) == ["Day 2, 6:00 pm"]
 }
 
-fn encloses(outer: BoundingBox, inner: BoundingBox) -> Bool {
-  outer.x <= inner.x
-    and inner.x + inner.width <= outer.x + outer.width
-    and outer.y <= inner.y
-    and inner.y + inner.height <= outer.y + outer.height
-}
-
 fn is_cut_off(tab: BrowserTab) -> Bool {
   tab.overflows_horizontally(css(".reckoning, .reckoning :is(.data-table, th, td, button)"))
 }
@@ -389,9 +358,7 @@ fn expect_readable_count(tab: BrowserTab, back: Str) {
 
 test "on a phone the count shows all five columns, and opens at its top" {
   set_time_limit(5m)
-  tab = open_blank_tab()
-  tab.add_touch_screen()
-  tab.visit("/")
+  tab = open_without_gpu(has_touch: true)
   for (width, height) in [(320, 568), (760, 390), (320, 290)] {
     tab.resize(width, height)
     tab.press("p")
@@ -402,9 +369,7 @@ test "on a phone the count shows all five columns, and opens at its top" {
 
 test "in any window, the count opens at its top and nothing in it is cut off" {
   set_time_limit(10m)
-  tab = open_blank_tab()
-  if each(Device.all) == :finger { tab.add_touch_screen() }
-  tab.visit("/?hour=22")
+  tab = open_without_gpu("/?hour=22", has_touch: each(false, true))
   for width in [320, 340, 360, 390, 430, 568, 760, 1280] {
     for height in [290, 390, 568, 800] {
       tab.resize(width, height)

@@ -1,6 +1,9 @@
-import test_tabs { BoundingBox, css, open_tab, role, wait }
-import vectors { vec2 }
-import ./looking { color_of, dye_of, open_moor, open_undrawn_moor, play_both, send_dog, twin_day }
+import test_tabs { css, open_tab, role, wait }
+import ./helpers/boxes { gap }
+import ./helpers/pixels { color_of, dye_of }
+import ./helpers/tabs { open_moor, open_undrawn_moor }
+import ./helpers/twin { send_cap_with_twin, twin_day }
+import ./helpers/working { send_dog }
 import ./rules/pens
 import ./rules/point { at }
 
@@ -24,7 +27,7 @@ test "a drive into a pen shows in the counts, and in the ring round that pen" {
   set_time_limit(20m)
   tab = open_moor()
   var twin = twin_day()
-  for goal in drive { play_both(tab, edit twin, goal, 2) }
+  for goal in drive { send_cap_with_twin(tab, edit twin, goal, 2) }
   expect twin.counts[Int(Farm.purple)].penned > 10 and twin.counts[Int(Farm.red)].astray > 0
   expect tab.texts(role(:timer)) == ["Day 1, 7:12 am"]
   expect tab.texts(css("li strong")) == twin.counts.map(count => "{count.penned}")
@@ -55,13 +58,6 @@ test "no line of a farm's score wraps in a small window" {
   tab = open_tab("/")
   tab.resize(each(970, 1280), 700)
   expect tab.bounding_boxes(css("li")).all(box => box.height < 45.0)
-}
-
-fn gap(one: BoundingBox, other: BoundingBox) -> F64 {
-  vec2(
-    max(max(one.x - other.x - other.width, other.x - one.x - one.width), 0.0),
-    max(max(one.y - other.y - other.height, other.y - one.y - one.height), 0.0),
-  ).length()
 }
 
 test "a penned figure is nearer to its own farm's dot than to the next one" {

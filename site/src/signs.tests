@@ -1,6 +1,9 @@
 import test_tabs { BrowserTab, css, wait }
 import vectors { vec2 }
-import ./looking { middle_of, open_undrawn_moor, pixel_in_view, send_dog }
+import ./helpers/boxes { middle_of }
+import ./helpers/pixels { pixel_in_view }
+import ./helpers/tabs { open_undrawn_moor }
+import ./helpers/working { send_dog }
 import ./rules/brace { Name }
 import ./rules/point { Point, Vector, at, direction }
 
@@ -8,7 +11,7 @@ with test_tabs
 
 fn is_waiting_at(tab: BrowserTab, name: Name, place: Point) -> Bool {
   tab.texts(css(".waiting")) == ["{name.title} is waiting for you"]
-    and (middle_of(tab, css(".waiting")) - pixel_in_view(tab, place)).length() < 1.5
+    and (middle_of(tab.bounding_box(css(".waiting"))) - pixel_in_view(tab, place)).length() < 1.5
 }
 
 test "the dog who's taken up is shown to be waiting, until any order" {
@@ -76,7 +79,7 @@ test "a marker is at the edge on the other dog's side, points to him, and is cle
 
     wait(4s)
     expect tab.texts(css(".marker")) == ["Tweed"]
-    (box, middle) = (tab.bounding_box(css(".marker")), middle_of(tab, css(".marker")))
+    (box, middle) = (tab.bounding_box(css(".marker")), middle_of(tab.bounding_box(css(".marker"))))
     to_tweed = (pixel_in_view(tab, Name.tweed.start) - middle).normalize_or_zero()
     expect to_tweed.dot(way.normalize_or_zero()) > 0.8
     expect arrow_of(tab).dot(to_tweed) > 0.97

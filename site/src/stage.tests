@@ -1,16 +1,12 @@
 import test_tabs { BoundingBox, BrowserTab, css, open_tab, wait }
-import ./looking { open_undrawn_moor, pixel_of }
-import ./rules/point { Vector }
+import ./helpers/boxes { distance }
+import ./helpers/pixels { pixel_of, view_of }
+import ./helpers/tabs { open_undrawn_moor }
 
 with test_tabs
 
 fn name_box(tab: BrowserTab, name: Str) -> BoundingBox {
   tab.bounding_box(css(".place-name", text: name))
-}
-
-fn distance(box: BoundingBox, pixel: Vector) -> F64 {
-  corner = vec2(box.x, box.y)
-  (pixel.max(corner).min(corner + vec2(box.width, box.height)) - pixel).length()
 }
 
 test "a pen's name doesn't hide its floor" {
@@ -21,21 +17,16 @@ test "a pen's name doesn't hide its floor" {
   }
 }
 
-fn middle_of(box: BoundingBox) -> Vector { vec2(box.x + box.width / 2.0, box.y + box.height / 2.0) }
-
-// The hills' names are fixed to the ground, so they tell where the view is and how close.
 fn expect_names_by_their_pens(tab: BrowserTab) {
-  (first, second) = (Farm.red, Farm.green)
-  origin = middle_of(name_box(tab, first.hill))
-  scale = (middle_of(name_box(tab, second.hill)).x - origin.x) / first.summit.to(second.summit).x
-  top_left = origin - (first.summit.meters() + vec2(0.0, -7.0)) * scale
+  view = view_of(tab)
   for farm in Farm.all {
     box = name_box(tab, farm.title)
-    meters_to = Farm.all.map(other => distance(box, top_left + other.pen.meters() * scale) / scale)
+    meters_to =
+      Farm.all.map(other => distance(box, view.pixel_at(other.pen)) / view.pixels_per_meter)
     for other in Farm.all {
       expect meters_to[Int(other)] > pens.wall_radius
-      gateway = top_left + pens.outside_gate(other, 0.0).meters() * scale
-      expect distance(box, gateway) / scale > pens.wall_radius * pens.gate_spread
+      gateway = view.pixel_at(pens.outside_gate(other, 0.0))
+      expect distance(box, gateway) / view.pixels_per_meter > pens.wall_radius * pens.gate_spread
     }
 
     // It's close by its own pen's wall, and nearer to that than to any other.

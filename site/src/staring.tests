@@ -1,6 +1,8 @@
 // Sheep who watch a dog, as the page draws them.
 import test_tabs { BrowserTab, TestColor, css, wait }
-import ./looking { brightness, dye_of, look, open_moor, pixel_in_view, twin_day }
+import ./helpers/pixels { brightness, dye_of, pixel_in_view }
+import ./helpers/tabs { draw_frame, open_moor }
+import ./helpers/twin { twin_day }
 import ./rules/brace { Name }
 import ./rules/day { Day }
 import ./rules/point { Point, direction }
@@ -47,7 +49,7 @@ test "by day and by night, a close view shows a grazing ewe's black face turned 
   for _ in 0..35 { pass_frame(edit twin) }
   ewe = twin.flock.sheep[number]
   expect ewe.body.heading.x > 0.9 and Name.tweed.start.to(ewe.body.at).x > 25.0
-  look(tab)
+  draw_frame(tab)
   expect faces_tweed(tab, ewe)
 }
 
@@ -66,14 +68,14 @@ test "a ewe who has begun to turn goes no further while the count is open" {
   while twin.flock.sheep[98].body.velocity.length() >= 0.3 { pass_frame(edit twin) }
   ewe = copy twin.flock.sheep[98]
   tab.press("p")
-  look(tab)
+  draw_frame(tab)
   at_first = colors_round(tab, ewe)
   wait(3s)
-  look(tab)
+  draw_frame(tab)
   expect colors_round(tab, ewe) == at_first and not faces_tweed(tab, ewe)
 
   tab.press("escape")
   for _ in 0..4 { pass_frame(edit twin) }
-  look(tab)
+  draw_frame(tab)
   expect faces_tweed(tab, twin.flock.sheep[98])
 }

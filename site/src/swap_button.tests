@@ -1,4 +1,5 @@
-import test_tabs { BrowserTab, css, open_blank_tab, open_tab, role, wait }
+import test_tabs { BrowserTab, css, open_tab, role, wait }
+import ./helpers/tabs { open_without_gpu }
 
 with test_tabs
 
@@ -20,9 +21,7 @@ test "S, a right click and the button each swap once, and the button names the o
 }
 
 test "a tap on the button swaps once, even while another finger rests on the moor" {
-  tab = open_blank_tab()
-  tab.add_touch_screen()
-  tab.visit("/?ewes=1")
+  tab = open_without_gpu("/?ewes=1", has_touch: true)
   tab.tap("Work Tweed")
   wait(1s)
   expect offers(tab, "Cap")
@@ -43,11 +42,7 @@ test "a tap on the button swaps once, even while another finger rests on the moo
 }
 
 fn open_phone() -> BrowserTab {
-  tab = open_blank_tab()
-  tab.add_touch_screen()
-  tab.resize(390, 760)
-  tab.visit("/?hour=12&ewes=2")
-  tab
+  open_without_gpu("/?hour=12&ewes=2", 390, 760, has_touch: true)
 }
 
 type Outcome = nothing | swap | pause

@@ -1,5 +1,7 @@
 import test_tabs { BrowserTab, wait }
-import ../looking { brightness, color_of, look, open_moor, send_dog, shows_dog, shows_tweed }
+import ../helpers/pixels { brightness, color_of, shows_cap, shows_tweed }
+import ../helpers/tabs { draw_frame, open_moor }
+import ../helpers/working { send_dog }
 import ../rules/point { Point, at }
 
 // In the whole view, his ring is nearly six meters from him. This looks for it to his north.
@@ -14,13 +16,13 @@ test "by day and by night, one dog is black and one is tan, and the worked one h
   set_time_limit(20m)
   tab = open_moor("/?ewes=1&hour={each(12, 22)}")
   (cap, tweed) = (at(230.0, 30.0), Name.tweed.start)
-  expect shows_dog(tab, Name.cap.start) and shows_tweed(tab, tweed)
-  expect not shows_tweed(tab, Name.cap.start) and not shows_dog(tab, tweed)
+  expect shows_cap(tab, Name.cap.start) and shows_tweed(tab, tweed)
+  expect not shows_tweed(tab, Name.cap.start) and not shows_cap(tab, tweed)
 
   send_dog(tab, cap)
   wait(6s)
-  look(tab)
-  expect shows_dog(tab, cap) and shows_tweed(tab, tweed)
+  draw_frame(tab)
+  expect shows_cap(tab, cap) and shows_tweed(tab, tweed)
   expect is_ringed(tab, cap) and not is_ringed(tab, tweed)
 
   // Each has pale ground of his own, whose rim is ten meters off while he lies.
@@ -30,6 +32,6 @@ test "by day and by night, one dog is black and one is tan, and the worked one h
   }
 
   tab.press("s")
-  look(tab)
+  draw_frame(tab)
   expect is_ringed(tab, tweed) and not is_ringed(tab, cap)
 }

@@ -1,5 +1,6 @@
 import test_tabs { BrowserTab }
-import ../looking { color_of, open_moor }
+import ../helpers/pixels { color_of }
+import ../helpers/tabs { open_moor }
 import ../rules/land
 import ../rules/point { Point }
 

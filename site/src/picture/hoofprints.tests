@@ -1,7 +1,10 @@
 import test_tabs { TestColor, css, wait }
-import ../looking { brightness, color_of, look, open_moor, pixel_of, send_dog, twin_day }
-import ../rules/dawn { EweCount, ewes_per_farm }
+import ../helpers/pixels { brightness, color_of, pixel_of }
+import ../helpers/tabs { draw_frame, open_moor }
+import ../helpers/twin { twin_day }
+import ../helpers/working { send_dog }
 import ../rules/brace { Name }
+import ../rules/dawn { EweCount, ewes_per_farm }
 import ../rules/day { Day }
 import ../rules/land
 import ../rules/pace { ticks_per_second }
@@ -21,7 +24,7 @@ fn colors_after_run(ewes_each: EweCount, places: [Point]) -> List<TestColor> {
   tab = open_moor("/?hour=12&ewes={ewes_each}")
   send_dog(tab, goal)
   wait(2800ms)
-  look(tab)
+  draw_frame(tab)
   colors = places.map(place => color_of(tab, place))
   tab.close()
   colors
@@ -85,7 +88,7 @@ fn close_brightness_after_wait(ewes_each: EweCount, places: [Point]) -> List<Int
   for _ in 0..3 { tab.press("z") }
   expect tab.is_disabled("Zoom in")
   wait(1s * close_seconds - 200ms)
-  look(tab)
+  draw_frame(tab)
   found = places.map(place => {
     pixel = dog_pixel + Name.cap.start.to(place) * close_pixels_per_meter
     brightness(tab.color_at(css("canvas"), pixel.x, pixel.y))

@@ -12,7 +12,9 @@ pub const open_ground = at(250.0, 70.0)
 // The place that's this many meters from `open_ground`.
 pub fn off(east: F64, south: F64) -> Point { Point.near(open_ground.meters() + vec2(east, south)) }
 
-pub fn ewe_of(farm: Farm, place: Point) -> Sheep { Sheep(Birth { farm, patch: farm.summit }, place) }
+pub fn ewe_of(farm: Farm, place: Point) -> Sheep {
+  Sheep(Birth { farm, patch: farm.summit }, place)
+}
 
 pub fn barking_at(place: Point) -> Dog {
   var dog = Dog(place)
