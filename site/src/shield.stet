@@ -2,7 +2,7 @@
 import browser
 
 // In milliseconds, this is a second, less a microsecond for the rounding of times.
-const wait = 999.999
+const shielded_time = 999.999
 
 // A press that began in the first second, or before it, reaches nothing in here and doesn't move
 // the focus, however late it ends.
@@ -24,7 +24,7 @@ pub view Shield(children: view()) {
 
   <div
     on.mount={listen(element)}
-    on.pointerdown={@is_press_early = event.time_stamp - @opened < wait}
+    on.pointerdown={@is_press_early = event.time_stamp - @opened < shielded_time}
   >
     children()
   </div>

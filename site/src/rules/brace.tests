@@ -102,8 +102,8 @@ test "a dog who barks behind a wall is nothing to a ewe who flees from the other
   expect not ewe.is_within(12, start) and lamb.is_within(5, ewe)
 }
 
-// The figures are from the program as it was when it had one dog.
-test "a flock that minds just one dog moves as it did before there were two" {
+// The figures are recorded, so any change to a sheep's step or fear shows here.
+test "a flock that minds just one dog takes its recorded steps, whichever dog that is" {
   (moor, name) = (Moor(), each(Name.all))
   var flock = dawn.scatter(moor, 1, 40), dogs = alone(far_dog())
   dogs.of(name) = Dog(at(187.0, 108.0))

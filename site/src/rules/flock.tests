@@ -197,9 +197,9 @@ test "frightened ewes crowd together in a pen, and once they're calm the strange
   expect flock.sheep.count(one => pens.holds(pen, one.body.at)) == if owner == pen { 30 } else { 0 }
 }
 
-// The figure is from the program as it was while a stranger could be wedged in a pen. Each one
-// who's driven into a pen is put back on her hill, so it doesn't depend on how she'd get out.
-test "sheep on the hill and in their own pens take the steps that they always have" {
+// Each stranger who's driven into a pen is put back on her hill, so the recorded figure doesn't
+// depend on how she'd get out.
+test "sheep on the hill and in their own pens take their recorded steps" {
   set_time_limit(10m)
   moor = Moor()
   var flock = dawn.scatter(moor, 1), dog = Dog(at(187.0, 108.0)), sum = 0

@@ -1,3 +1,4 @@
+// How a watching sheep turns. watching.tests has which dog she picks.
 import ./brace { Name }
 import ./day { Day }
 import ./orders { Orders }
@@ -45,9 +46,9 @@ test "from any heading she turns the shorter way to any dog, and back however he
   expect looks.each[0] is none
 }
 
-// The figures are from the same two minutes with no looks stepped. Only trodden ground changes, so
-// the tracks are read under each sheep at every tick, and all over at the end.
-test "two minutes of day 1 go as they do unwatched, and each sheep who has stood a second faces her dog" {
+// The figures are from the same two minutes of day 1 with no looks stepped. Only trodden ground
+// changes, so the tracks are read under each sheep at every tick, and all over at the end.
+test "watching changes no step, count or track, and a sheep who has stood a second faces her dog" {
   set_time_limit(10m)
   var day = Day(1), given = Orders(), looks = Looks(day.flock.sheep)
   var sheep_sum = 0, count_sum = 0, track_sum = 0, stares = 0

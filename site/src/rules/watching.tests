@@ -1,3 +1,4 @@
+// Which dog a sheep picks to watch. looks.tests has how she turns to him.
 import vectors { vec2 }
 import ./body { Body }
 import ./farms { Farm }

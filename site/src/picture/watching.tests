@@ -1,13 +1,13 @@
 // Sheep who watch a dog, as the page draws them.
 import test_tabs { BrowserTab, TestColor, css, wait }
-import ./helpers/pixels { brightness, dye_of, pixel_in_view }
-import ./helpers/tabs { draw_frame, open_moor }
-import ./helpers/twin { twin_day }
-import ./rules/brace { Name }
-import ./rules/day { Day }
-import ./rules/point { Point, direction }
-import ./rules/sheep { Sheep }
-import ./rules/shepherding { cap_to }
+import ../helpers/pixels { brightness, dye_of, pixel_in_view }
+import ../helpers/tabs { draw_frame, open_moor }
+import ../helpers/twin { twin_day }
+import ../rules/brace { Name }
+import ../rules/day { Day }
+import ../rules/point { Point, direction }
+import ../rules/sheep { Sheep }
+import ../rules/shepherding { cap_to }
 
 with test_tabs
 

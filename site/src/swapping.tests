@@ -5,6 +5,7 @@ import ./helpers/boxes { middle_of }
 import ./helpers/pixels { brightness, color_of, pixel_in_view, pixel_of, shows_cap, shows_tweed }
 import ./helpers/tabs { draw_frame, open_moor }
 import ./helpers/working { barks, click, send_dog }
+import ./rules/brace { Name }
 import ./rules/point { Point, at }
 
 with test_tabs
