@@ -77,7 +77,7 @@ Where the proofs stop:
 - **Neighbors.** Two sheep are proved not to push each other through a wall, and the checks of which neighbors a sheep can see are proved to let no hidden one through. That she then crowds with just those, and with none on the other side of a gate, is only tested.
 - **Motion.** Sheep who never moved would keep every claim, so all steering is only tested, and so is the dogs'. So is which square of ground a place is in.
 - **Fear.** A dog who reached nobody would keep every claim too. How far he reaches, that he presses harder when he's nearer, and how soon a fright wears off are only tested.
-- **Watching.** The claims go by the walls that the page hands to `Looks.step`. It hands over the day's own, but no claim or test checks that.
+- **Watching.** The claims go by the walls that the page hands to `Looks.step`. That it hands over the day's own is only tested.
 - **Panics.** The claims are about calls that return. An index or a sum that isn't proved safe is checked at run time.
 - **The page.** That it steps the day, obeys the player, keeps the worked dog in view as he runs and as the window changes, and marks the other is only tested. No test can see the browser's own menu, so none checks that a right click opens none. A test's finger is a point, so a wider fingertip has only been tried by hand, in Chromium. Nothing about the picture is proved.
 

@@ -86,3 +86,35 @@ test "turning a phone keeps the worked dog in view, where he lay" {
     expect brightness(tab.color_at(css("canvas"), pixel.x, pixel.y)) < 42
   }
 }
+
+test "a pinch whose second finger is late sends the dog to the first, and a prompt one doesn't" {
+  set_time_limit(20m)
+  (lag, ends, not_at) =
+    each((400ms, at(100.0, 108.0), Name.cap.start), (50ms, at(187.0, 108.0), at(100.0, 108.0)))
+  tab = open_moor("/?hour=12&ewes=1")
+  tab.finger_down(css("canvas"), 250.0, 270.0)
+  wait(lag)
+  tab.finger_down(css("canvas"), 700.0, 200.0, finger: 2)
+  wait(1s)
+  tab.finger_up()
+  tab.finger_up(finger: 2)
+  wait(5s)
+  draw_frame(tab)
+  expect shows_cap(tab, ends) and not shows_cap(tab, not_at)
+}
+
+test "after an arrow, a resting mouse doesn't call the dog back until it moves" {
+  set_time_limit(20m)
+  tab = open_moor("/?hour=12&ewes=1")
+  tab.point_at(css("canvas"), 250.0, 270.0)
+  wait(5s)
+  tab.press("down")
+  wait(5s)
+  draw_frame(tab)
+  expect shows_cap(tab, at(100.0, 114.0)) and not shows_cap(tab, at(100.0, 108.0))
+
+  tab.point_at(css("canvas"), 300.0, 270.0)
+  wait(5s)
+  draw_frame(tab)
+  expect shows_cap(tab, at(120.0, 108.0)) and not shows_cap(tab, at(100.0, 114.0))
+}
