@@ -2,18 +2,17 @@
 // times are in milliseconds, on the clock that events and frames share.
 import vectors { vec2 }
 import extra/gestures { Motion }
+import ./rounding { is_at_most }
 import ./rules/point { Vector }
 
 // A finger that lands may be the first of a pinch, so it waits this long for another.
 const longest_wait = 150.0
 
-// A finger or a pen that's down for longer than this is resting. The extra microsecond is for the
-// rounding of times that have a fraction.
-const longest_tap = 300.001
+// A finger or a pen that's down for longer than this is resting.
+const longest_tap = 300.0
 
-// After a swap, a mouse or a hovering pen has to come this near to the dog to steer him. The extra
-// is for the rounding of where he's drawn.
-pub const take_up_pixels = 40.001
+// After a swap, a mouse or a hovering pen has to come this near to the dog to steer him.
+pub const take_up_pixels = 40.0
 
 type Device = mouse | pen | finger
 
@@ -45,7 +44,7 @@ pub fn Hand.press(edit self, event: PointerEvent) -> Bool {
     was_parked = @parked.has(:mouse)
     if event.button == 2 or (was_parked and event.button != 0) { return false }
     _ = @parked.swap_remove(:mouse)
-    @point_at(pixel_of(event))
+    @point_at(pixel_on_canvas(event))
     return event.button == 0 and not was_parked
   }
 
@@ -57,9 +56,9 @@ pub fn Hand.press(edit self, event: PointerEvent) -> Bool {
   if @pointers.count() > 1 {
     (@grip, @aim) = (:pinching, none)
   } else if event.touch {
-    (@grip, @aim) = (:waiting(pixel_of(event)), none)
+    (@grip, @aim) = (:waiting(pixel_on_canvas(event)), none)
   } else {
-    @point_at(pixel_of(event))
+    @point_at(pixel_on_canvas(event))
   }
 
   false
@@ -71,8 +70,8 @@ pub fn Hand.move(edit self, event: PointerEvent) -> Motion? {
   if @is_spent(event) or @is_parked(event) { return none }
   motion = @pointers.move(event)
   match @grip {
-    :pointing => @point_at(pixel_of(event))
-    :waiting(_) => @grip = :waiting(pixel_of(event))
+    :pointing => @point_at(pixel_on_canvas(event))
+    :waiting(_) => @grip = :waiting(pixel_on_canvas(event))
     :pinching => if @pointers.count() > 1 { return motion }
   }
 
@@ -89,8 +88,8 @@ pub fn Hand.lift(edit self, event: PointerEvent) -> Bool {
   is_ignored = @is_spent(event) or @is_parked(event)
   @forget(event)
   if is_ignored { return false }
-  is_tap = @pointers.lift(event) and event.time_stamp - @landed <= longest_tap
-  if @grip is :waiting(_) { @point_at(pixel_of(event)) }
+  is_tap = @pointers.lift(event) and is_at_most(event.time_stamp - @landed, longest_tap)
+  if @grip is :waiting(_) { @point_at(pixel_on_canvas(event)) }
   if @pointers.count() == 0 { @grip = :pointing }
   is_tap
 }
@@ -113,7 +112,7 @@ pub fn Hand.let_go_of_dog(edit self) {
 
 // Call this before each move, with the pixel at which the worked dog is drawn.
 pub fn Hand.reach_for_dog(edit self, event: PointerEvent, dog: Vector) {
-  if @is_parked(event) and (pixel_of(event) - dog).length() <= take_up_pixels {
+  if @is_parked(event) and is_at_most((pixel_on_canvas(event) - dog).length(), take_up_pixels) {
     _ = @parked.swap_remove(device_of(event))
   }
 }
@@ -141,7 +140,7 @@ fn Hand.forget(edit self, event: PointerEvent) {
 }
 
 fn Hand.point_at(edit self, pixel: Vector) { (@grip, @aim) = (:pointing, pixel) }
-fn pixel_of(event: PointerEvent) -> Vector { vec2(event.x, event.y) }
+fn pixel_on_canvas(event: PointerEvent) -> Vector { vec2(event.x, event.y) }
 
 fn device_of(event: PointerEvent) -> Device {
   if event.touch { :finger } else if event.pen { :pen } else { :mouse }

@@ -1,8 +1,8 @@
 // Keeps a dialog that opens by itself from clicks and taps that were meant for the dog.
 import browser
+import ./rounding { is_under }
 
-// In milliseconds, this is a second, less a microsecond for the rounding of times.
-const shielded_time = 999.999
+const shielded_milliseconds = 1000.0
 
 // A press that began in the first second, or before it, reaches nothing in here and doesn't move
 // the focus, however late it ends.
@@ -24,7 +24,7 @@ pub view Shield(children: view()) {
 
   <div
     on.mount={listen(element)}
-    on.pointerdown={@is_press_early = event.time_stamp - @opened < shielded_time}
+    on.pointerdown={@is_press_early = is_under(event.time_stamp - @opened, shielded_milliseconds)}
   >
     children()
   </div>

@@ -12,7 +12,7 @@ const longest_slip = 15.0
 
 data Landing { pixel: Vector, time: F64 }
 
-fn pixel_of(event: PointerEvent) -> Vector { vec2(event.client_x, event.client_y) }
+fn pixel_in_window(event: PointerEvent) -> Vector { vec2(event.client_x, event.client_y) }
 
 // A browser makes no click of a finger's tap while another finger is on the moor. So a finger swaps
 // as it's lifted, and any click that follows is passed over.
@@ -21,7 +21,7 @@ pub view SwapButton() {
 
   fn press(event: PointerEvent) {
     @finger = if event.touch {
-      Landing { pixel: pixel_of(event), time: event.time_stamp }
+      Landing { pixel: pixel_in_window(event), time: event.time_stamp }
     } else {
       none
     }
@@ -31,7 +31,7 @@ pub view SwapButton() {
   fn lift(event: PointerEvent) {
     landed = @finger else return
     is_inside = 0.0 <= event.x <= event.width and 0.0 <= event.y <= event.height
-    has_slid_off = not is_inside and (pixel_of(event) - landed.pixel).length() > longest_slip
+    has_slid_off = not is_inside and (pixel_in_window(event) - landed.pixel).length() > longest_slip
     if not has_slid_off and event.time_stamp - landed.time < long_press { game.swap_dogs() }
   }
 
