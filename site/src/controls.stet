@@ -64,9 +64,12 @@ pub fn press(event: PointerEvent) {
 }
 
 pub fn move(event: PointerEvent) {
-  @hand.reach_for_dog(event, @lens.pixel_of(@places.of(@orders.worked)))
-  if @hand.is_parked(event) { @is_waiting = true }
-  if @hand.move(event) is some(motion) { @lens.follow(motion) }
+  match @hand.move(event, @lens.pixel_of(@places.of(@orders.worked))) {
+    :nothing => {}
+    :show_dog_waiting => @is_waiting = true
+    :move_view(motion) => @lens.follow(motion)
+  }
+
   follow_aim()
 }
 
@@ -82,7 +85,7 @@ pub fn turn_wheel(event: PointerEvent) { @lens.follow(gestures.wheel(event, alwa
 
 // As the view slides, the place under the pointer changes.
 fn follow_aim() {
-  if @hand.aim is some(pixel) { send(Point.near(@lens.place_at(pixel))) }
+  if @hand.aim() is some(pixel) { send(Point.near(@lens.place_at(pixel))) }
 }
 
 fn send(goal: Point) {

@@ -1,126 +1,82 @@
-// What the player means by a mouse, a pen or some fingers on the canvas. Places are in pixels, and
-// times are in milliseconds, on the clock that events and frames share.
-import vectors { vec2 }
+// What the player means by a mouse, a pen or some fingers on the canvas. This decides which
+// pointers the worked dog heeds, and leaves it to a Grip to say what those are doing.
 import extra/gestures { Motion }
+import ./grip { Grip, pixel_on_canvas }
 import ./rounding { is_at_most }
 import ./rules/point { Vector }
-
-// A finger that lands may be the first of a pinch, so it waits this long for another.
-const longest_wait = 150.0
-
-// A finger or a pen that's down for longer than this is resting.
-const longest_tap = 300.0
 
 // After a swap, a mouse or a hovering pen has to come this near to the dog to steer him.
 pub const take_up_pixels = 40.0
 
 type Device = mouse | pen | finger
 
-// A pinch lasts until its last finger has left.
-type Grip = pointing | waiting(pixel: Vector) | pinching
+// After a swap, a mouse or a hovering pen is `parked` until it takes up the dog, and a finger or a
+// pen that was down is `spent` until it's lifted. Neither gives any orders.
+type Standing = heeded | parked | spent
 
-// `aim` is the pixel that the dog is being sent to. `pointers` has only fingers and pens, and
-// `landed` is when the latest of them came down. `down` has the ids of those pointers, and `spent`
-// of any that are still down from before a swap. A device that's `parked` hovers to no effect.
+// What the page has to do about a move, besides following the aim.
+pub type Response = nothing | show_dog_waiting | move_view(Motion)
+
+// Each pointer has one standing. `down` has that of each finger or pen that's down, by its id.
+// `last_used` only serves to tell a right click from a long press.
 pub type Hand {
-  pub readonly aim: Vector? = none,
-  grip: Grip = :pointing,
-  pointers: gestures.Pointers,
-  landed: F64 = 0.0,
-  down: Set<Int> = Set(),
-  spent: Set<Int> = Set(),
-  parked: Set<Device> = Set(),
+  mouse: Standing = :heeded,
+  hovering_pen: Standing = :heeded,
+  down: Map<Int, Standing> = Map(),
+  grip: Grip,
   last_used: Device = :mouse,
 }
 
-pub fn Hand.new() -> Hand { Hand { pointers: gestures.Pointers() } }
+pub fn Hand.new() -> Hand { Hand { grip: Grip() } }
 
-// Returns whether the dog should bark. A mouse steers without being pressed, so each press is a
-// bark. A finger or a pen has to be down to steer, so that waits to see if it's a tap. The click
-// that takes up a dog only sends him.
+// The pixel that the dog is being sent to.
+pub fn Hand.aim(self) -> Vector? { @grip.aim }
+
+// Returns whether the dog should bark.
 pub fn Hand.press(edit self, event: PointerEvent) -> Bool {
   @last_used = device_of(event)
-  if @last_used == :mouse {
-    was_parked = @parked.has(:mouse)
-    if event.button == 2 or (was_parked and event.button != 0) { return false }
-    _ = @parked.swap_remove(:mouse)
-    @point_at(pixel_on_canvas(event))
-    return event.button == 0 and not was_parked
-  }
-
-  _ = @parked.swap_remove(@last_used)
-  _ = @spent.swap_remove(event.id)
-  @down.add(event.id)
-  @pointers.press(event)
-  @landed = event.time_stamp
-  if @pointers.count() > 1 {
-    (@grip, @aim) = (:pinching, none)
-  } else if event.touch {
-    (@grip, @aim) = (:waiting(pixel_on_canvas(event)), none)
-  } else {
-    @point_at(pixel_on_canvas(event))
-  }
-
+  if @last_used == :mouse { return @click(event) }
+  @touch(event)
   false
 }
 
-// One pointer sends the dog, and two fingers move the view, by the motion that this returns.
-pub fn Hand.move(edit self, event: PointerEvent) -> Motion? {
+// `dog` is the pixel at which the worked dog is drawn.
+pub fn Hand.move(edit self, event: PointerEvent, dog: Vector) -> Response {
   @last_used = device_of(event)
-  if @is_spent(event) or @is_parked(event) { return none }
-  motion = @pointers.move(event)
-  match @grip {
-    :pointing => @point_at(pixel_on_canvas(event))
-    :waiting(_) => @grip = :waiting(pixel_on_canvas(event))
-    :pinching => if @pointers.count() > 1 { return motion }
+  match @standing_of(event) {
+    :heeded => {}
+    :parked if is_at_most((pixel_on_canvas(event) - dog).length(), take_up_pixels) => @unpark(event)
+    :parked => return :show_dog_waiting
+    :spent => return :nothing
   }
 
-  none
-}
-
-// Call this on each frame.
-pub fn Hand.pass_time(edit self, now: F64) {
-  if @grip is :waiting(pixel) and now - @landed >= longest_wait { @point_at(pixel) }
+  if @grip.move(event) is some(motion) { :move_view(motion) } else { :nothing }
 }
 
 // Returns whether it was a tap, which makes the dog bark.
 pub fn Hand.lift(edit self, event: PointerEvent) -> Bool {
-  is_ignored = @is_spent(event) or @is_parked(event)
+  is_heeded = @standing_of(event) == :heeded
   @forget(event)
-  if is_ignored { return false }
-  is_tap = @pointers.lift(event) and is_at_most(event.time_stamp - @landed, longest_tap)
-  if @grip is :waiting(_) { @point_at(pixel_on_canvas(event)) }
-  if @pointers.count() == 0 { @grip = :pointing }
-  is_tap
+  is_heeded and @grip.lift(event)
 }
 
 pub fn Hand.cancel(edit self, event: PointerEvent) {
   @forget(event)
-  @pointers.cancel(event)
-  if @pointers.count() == 0 { @grip = :pointing }
+  @grip.cancel(event)
 }
 
-pub fn Hand.stop_aiming(edit self) { @aim = none }
+// Call this on each frame, with its time in milliseconds.
+pub fn Hand.pass_time(edit self, now: F64) { @grip.pass_time(now) }
+
+pub fn Hand.stop_aiming(edit self) { @grip.stop_aiming() }
 
 // Call this at a swap. A pinch gives no orders anyway, so it goes on.
 pub fn Hand.let_go_of_dog(edit self) {
-  (@aim, @parked) = (none, Set.of([Device.mouse, :pen]))
-  if @pointers.count() > 1 { return }
-  for id in replace(edit @down, Set()) { @spent.add(id) }
-  (@grip, @pointers) = (:pointing, gestures.Pointers())
-}
-
-// Call this before each move, with the pixel at which the worked dog is drawn.
-pub fn Hand.reach_for_dog(edit self, event: PointerEvent, dog: Vector) {
-  if @is_parked(event) and is_at_most((pixel_on_canvas(event) - dog).length(), take_up_pixels) {
-    _ = @parked.swap_remove(device_of(event))
-  }
-}
-
-// Whether this is a mouse or a hovering pen that has yet to take up the dog.
-pub fn Hand.is_parked(self, event: PointerEvent) -> Bool {
-  is_touching = device_of(event) != :mouse and (@down.has(event.id) or @spent.has(event.id))
-  @parked.has(device_of(event)) and not is_touching
+  (@mouse, @hovering_pen) = (:parked, :parked)
+  @stop_aiming()
+  if @grip.has_several_touches() { return }
+  for _, edit standing in @down { standing = :spent }
+  @grip = Grip()
 }
 
 // Call this at a mousedown, which unlike a pointerdown comes even while another button is held. A
@@ -129,18 +85,43 @@ pub fn Hand.is_right_click(self, event: PointerEvent) -> Bool {
   event.button == 2 and @last_used == :mouse
 }
 
-fn Hand.is_spent(self, event: PointerEvent) -> Bool {
-  device_of(event) != :mouse and @spent.has(event.id)
+fn Hand.standing_of(self, event: PointerEvent) -> Standing {
+  match device_of(event) {
+    :mouse => @mouse
+    :pen => @down.get(event.id) else @hovering_pen
+    :finger => @down.get(event.id) else :heeded
+  }
+}
+
+// A mouse steers without being pressed, so each click is a bark. But the one that takes up a dog
+// only sends him.
+fn Hand.click(edit self, event: PointerEvent) -> Bool {
+  was_heeded = @mouse == :heeded
+  if event.button == 2 or (event.button != 0 and not was_heeded) { return false }
+  @unpark(event)
+  @grip.point_at(pixel_on_canvas(event))
+  event.button == 0 and was_heeded
+}
+
+// A new press of a finger or a pen is always heeded. It has to be down to steer, so it's only a
+// bark if it turns out to be a tap.
+fn Hand.touch(edit self, event: PointerEvent) {
+  @unpark(event)
+  @down[event.id] = :heeded
+  @grip.land(event)
+}
+
+fn Hand.unpark(edit self, event: PointerEvent) {
+  match device_of(event) {
+    :mouse => @mouse = :heeded
+    :pen => @hovering_pen = :heeded
+    :finger => {}
+  }
 }
 
 fn Hand.forget(edit self, event: PointerEvent) {
-  if device_of(event) == :mouse { return }
-  _ = @down.swap_remove(event.id)
-  _ = @spent.swap_remove(event.id)
+  if device_of(event) != :mouse { _ = @down.swap_remove(event.id) }
 }
-
-fn Hand.point_at(edit self, pixel: Vector) { (@grip, @aim) = (:pointing, pixel) }
-fn pixel_on_canvas(event: PointerEvent) -> Vector { vec2(event.x, event.y) }
 
 fn device_of(event: PointerEvent) -> Device {
   if event.touch { :finger } else if event.pen { :pen } else { :mouse }
