@@ -3,7 +3,9 @@ import widgets/dialog
 import widgets/toasts
 import ./advice { Advice }
 import ./game
+import ./gpu_search
 import ./keys
+import ./pause
 import ./reckoning { Reckoning }
 import ./scoreboard { Scoreboard }
 import ./stage { Stage }
@@ -14,13 +16,13 @@ claim before game.start_next_day() { dialog.confirm returned true }
 view Page() {
   <main class="dark" on.keydown={keys.press(event)}>
     <Stage/>
-    if game.gpu_state == :missing {
+    if gpu_search.state == :missing {
       <p class="advice" role="alert">"This page needs a browser that has WebGPU."</p>
     } else {
       <Advice/>
     }
     <Scoreboard/>
-    if game.open_count is some(opening) { <Reckoning opening={opening}/> }
+    if pause.opening is some(opening) { <Reckoning opening={opening}/> }
     // A press doesn't move the focus, or a double tap could leave it on the wrong answer.
     <div on.mousedown={event.prevent_default()}><dialog.ConfirmDialog/></div>
     <toasts.ToastList/>

@@ -2,6 +2,7 @@
 import extra/gestures
 import ./camera { Camera }
 import ./hand { Hand }
+import ./pause
 import ./rules/brace { Brace, each_dog }
 import ./rules/dog { Dog }
 import ./rules/orders { Orders }
@@ -42,6 +43,7 @@ pub fn nudge(offset: Vector) {
 }
 
 pub fn swap() {
+  if pause.is_on() { return }
   @orders.swap()
   @hand.let_go_of_dog()
   @is_waiting = true

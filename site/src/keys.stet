@@ -2,7 +2,7 @@
 import vectors { vec2 }
 import widgets/shortcuts { Command }
 import ./controls
-import ./game
+import ./pause
 
 pub type Order = north | south | west | east | bark | swap | closer | farther | pause
 
@@ -34,9 +34,9 @@ pub fn press(event: KeyEvent) {
     :west => controls.nudge(vec2(-stride, 0.0))
     :east => controls.nudge(vec2(stride, 0.0))
     :bark => controls.bark()
-    :swap => if not event.repeat { game.swap_dogs() }
+    :swap => if not event.repeat { controls.swap() }
     :closer => controls.zoom_by(2.0)
     :farther => controls.zoom_by(0.5)
-    :pause => game.take_count()
+    :pause => pause.open_count(:on_request)
   }
 }

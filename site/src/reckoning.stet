@@ -4,8 +4,9 @@ import fields
 import extra/data_table
 import widgets/dialog
 import widgets/shortcuts
-import ./game { Opening }
+import ./game
 import ./keys
+import ./pause { Opening }
 import ./rules/day { Phase }
 import ./rules/farms { Farm }
 import ./rules/tally { Count }
@@ -55,12 +56,12 @@ action ask_for_new_day() {
 // A click outside closes a Dialog, but not an AlertDialog.
 pub view Reckoning(opening: Opening) {
   if opening == :on_request {
-    <dialog.Dialog aria-label="The count" class="reckoning" on.close={game.carry_on()}>
+    <dialog.Dialog aria-label="The count" class="reckoning" on.close={pause.carry_on()}>
       <FullCount/>
     </dialog.Dialog>
   } else {
     <Shield>
-      <dialog.AlertDialog aria-label="The count" class="reckoning" on.close={game.carry_on()}>
+      <dialog.AlertDialog aria-label="The count" class="reckoning" on.close={pause.carry_on()}>
         <FullCount/>
       </dialog.AlertDialog>
     </Shield>
@@ -77,7 +78,7 @@ view FullCount() {
     </p>
     // The count opens scrolled to the focus, so that has to be near its top.
     <div class="row">
-      <button type="button" class="primary" autofocus on.click={game.carry_on()}>
+      <button type="button" class="primary" autofocus on.click={pause.carry_on()}>
         {way_back(game.phase)}
       </button>
       <button type="button" class="new-day" on.click={ask_for_new_day()}>"Start a new day"</button>

@@ -1,5 +1,6 @@
 // The bar under the moor, with the time and each farm's count.
 import ./game
+import ./pause
 import ./picture/dyes
 import ./rules/farms { Farm }
 import ./rules/tally { Count }
@@ -15,7 +16,7 @@ pub view Scoreboard() {
       for k, count in game.counts key k { <FarmScore farm={Farm.all[k]} count={count}/> }
     </ul>
     <SwapButton/>
-    <button on.click={game.take_count()}>"Pause"</button>
+    <button on.click={pause.open_count(:on_request)}>"Pause"</button>
   </footer>
 }
 

@@ -4,6 +4,7 @@ import vectors { vec2 }
 import extra/zoomable/buttons { Buttons }
 import ./controls
 import ./game
+import ./gpu_search
 import ./rules/farms { Farm }
 import ./rules/pens
 import ./scoreboard { Dye }
@@ -23,11 +24,11 @@ pub view Stage() {
       on.pointerup={controls.lift(event)}
       on.pointercancel={controls.cancel(event)}
       on.pointerleave={controls.leave()}
-      on.mousedown={if controls.is_right_click(event) { game.swap_dogs() }}
+      on.mousedown={if controls.is_right_click(event) { controls.swap() }}
       on.contextmenu={event.prevent_default()}
       on.wheel.prevent={controls.turn_wheel(event)}
     ></canvas>
-    if game.gpu_state is :ready(_) {
+    if gpu_search.state is :ready(_) {
       <PlaceNames/>
       <DogSigns/>
     }

@@ -1,7 +1,6 @@
 // The button in the bar that swaps the dogs.
 import vectors { vec2 }
 import ./controls
-import ./game
 import ./rules/point { Vector }
 
 // In milliseconds, this is when a phone takes a press to be a long one.
@@ -32,12 +31,12 @@ pub view SwapButton() {
     landed = @finger else return
     is_inside = 0.0 <= event.x <= event.width and 0.0 <= event.y <= event.height
     has_slid_off = not is_inside and (pixel_in_window(event) - landed.pixel).length() > longest_slip
-    if not has_slid_off and event.time_stamp - landed.time < long_press { game.swap_dogs() }
+    if not has_slid_off and event.time_stamp - landed.time < long_press { controls.swap() }
   }
 
   // A key that works a button also sends a click, but one that counts no presses.
   fn click(event: PointerEvent) {
-    if @finger.take() is none or event.click_count == 0 { game.swap_dogs() }
+    if @finger.take() is none or event.click_count == 0 { controls.swap() }
   }
 
   <button
