@@ -1,16 +1,16 @@
-// The page's state, and the loop that steps the day and draws it.
+// The loop that steps the day and draws it, and the figures that it reports to the rest of the
+// page.
 import browser
 import graphics
 import vectors { vec2 }
-import widgets/toasts
 import ./address
 import ./controls
 import ./gpu_search
+import ./news { News }
 import ./pause
 import ./picture/scene { Scene }
 import ./rules/brace { Name }
 import ./rules/day { Day, Phase }
-import ./rules/farms { Farm }
 import ./rules/looks { Looks }
 import ./rules/pace { tick_seconds }
 import ./rules/point { Vector }
@@ -27,9 +27,13 @@ var screen: HTMLCanvasElement? = none
 
 pub live sheep_in_all = @counts.sum(count => count.total())
 
-// A lamb may slip out of a full pen and back, but that's only news once.
-var has_been_clear = false
-var finished_farms = Set<Farm>()
+// All that a tick moves on. It's made afresh for each day, and outlasts the loss of a GPU.
+data Game { day: Day, looks: Looks, news: News }
+
+fn Game.new(day: Day) -> Game {
+  (looks, news) = (Looks(day.flock.sheep), News(day))
+  Game { day, looks, news }
+}
 
 pub fn show_on(canvas: HTMLCanvasElement) { @screen = canvas }
 
@@ -42,21 +46,18 @@ task play {
   run while @screen is some(canvas)
   restart on @day_number
 
-  var today = Day(@day_number, from_hour: address.first_hour(), ewes_each: address.ewes_each())
-  var looks = Looks(today.flock.sheep)
-  @has_been_clear = false
-  @finished_farms = Set()
-  report(today)
+  var game = Game(Day(@day_number, from_hour: address.first_hour(), ewes_each: address.ewes_each()))
+  report(game.day)
   controls.reset(size_of(canvas))
   loop {
     _ = await Window.next_frame()
-    if gpu_search.state is :ready(_) { await play_while_gpu_lasts(edit today, edit looks, canvas) }
+    if gpu_search.state is :ready(_) { await play_while_gpu_lasts(edit game, canvas) }
   }
 }
 
-fn play_while_gpu_lasts(edit today: Day, edit looks: Looks, canvas: HTMLCanvasElement) {
+fn play_while_gpu_lasts(edit game: Game, canvas: HTMLCanvasElement) {
   first_gpu = gpu_search.state
-  var picture = Scene(today), last_frame = await Window.next_frame()
+  var picture = Scene(game.day), last_frame = await Window.next_frame()
 
   // Starting between two ticks keeps rounding from moving one to another frame.
   var unspent = tick_seconds / 2.0
@@ -67,49 +68,40 @@ fn play_while_gpu_lasts(edit today: Day, edit looks: Looks, canvas: HTMLCanvasEl
     seconds = if pause.is_on() { 0.0 } else { min(gap, longest_frame_seconds) }
     unspent += seconds
     while unspent >= tick_seconds {
-      tick(edit today)
-      looks.step(today.flock.sheep, today.moor.walls, today.dogs)
+      tick(edit game)
       unspent -= tick_seconds
     }
 
     progress = unspent / tick_seconds
-    controls.keep_up(size_of(canvas), today.dogs, progress, seconds, now)
+    controls.keep_up(size_of(canvas), game.day.dogs, progress, seconds, now)
     graphics.resize_to_display(canvas)
-    picture.draw(canvas, controls.lens.view(), today, looks, controls.orders.worked, progress)
+    picture.draw(
+      canvas,
+      controls.lens.view(),
+      game.day,
+      game.looks,
+      controls.orders.worked,
+      progress,
+    )
   }
 }
 
-fn tick(edit today: Day) {
+fn tick(edit game: Game) {
   barks = controls.take_barks()
   for name in Name.all {
-    if barks.of(name) { today.bark(name) }
+    if barks.of(name) { game.day.bark(name) }
   }
 
-  today.step(controls.orders.posts)
-  announce(today)
-  report(today)
+  game.day.step(controls.orders.posts)
+  game.looks.step(game.day.flock.sheep, game.day.moor.walls, game.day.dogs)
+  game.news.announce(game.day)
+  report(game.day)
 }
 
 fn report(today: Day) {
   @minutes = today.minutes()
   @counts = today.counts
   @phase = today.phase()
-}
-
-fn announce(today: Day) {
-  is_news = match today.phase() {
-    :gathering => false
-    :benighted => today.is_at_first_sunset()
-    :gathered => not replace(edit @has_been_clear, true)
-  }
-
-  if is_news { pause.open_count(:by_itself) }
-  for farm in Farm.all {
-    count = today.counts[Int(farm)]
-    if count.penned == count.total() and @finished_farms.add(farm) {
-      toasts.show("All of {farm.title}'s sheep are in.", kind: :success)
-    }
-  }
 }
 
 fn size_of(canvas: HTMLCanvasElement) -> Vector {

@@ -129,5 +129,5 @@ pub fn Day.phase(self) -> Phase {
   if hours < sunset or sunrise <= hours % 24 < sunset { :gathering } else { :benighted }
 }
 
-// This is true for one tick. A day that's worked through the night has more sunsets.
-pub fn Day.is_at_first_sunset(self) -> Bool { @ticks == sunset * ticks_per_hour }
+// This stays true the morning after.
+pub fn Day.has_had_sunset(self) -> Bool { @ticks >= sunset * ticks_per_hour }
