@@ -1,5 +1,6 @@
 import math
 import ./rules/brace { Name }
+import ./rules/dog { Post }
 import ./rules/pace { tick_seconds }
 import ./rules/point { Point, at }
 
@@ -17,7 +18,7 @@ test "the moor fills a tall frame's height" {
 
 fn running_past(place: Point) -> Dog {
   var dog = Dog(place)
-  dog.step(at(0.0, 0.0))
+  dog.step(Post { at: at(0.0, 0.0) })
   dog
 }
 
@@ -70,7 +71,7 @@ test "the dog is always in the picture, however he's sent and it's zoomed" (
     for _ in 0..Int(move.tenths) % 30 * rate / 10 {
       unspent += seconds
       while unspent >= tick_seconds {
-        dog.step(move.goal)
+        dog.step(Post { at: move.goal })
         unspent -= tick_seconds
       }
 
@@ -101,7 +102,7 @@ test "within a second of a swap the new dog is in the picture, at the same zoom"
   for frames in 1..=2 * rate {
     unspent += seconds
     while unspent >= tick_seconds {
-      dog.step(if is_running { goal } else { start })
+      dog.step(Post { at: if is_running { goal } else { start } })
       unspent -= tick_seconds
     }
 
@@ -136,7 +137,7 @@ test "a dog who's anywhere in the picture is still in it, however the window cha
   for change in changes {
     frame = vec2(F64(change.width), F64(change.height))
     for _ in 0..=change.frames % 30 {
-      if not change.is_paused { dog.step(goal else start) }
+      if not change.is_paused { dog.step(Post { at: goal else start }) }
       camera.resize(frame)
       camera.follow_dog(dog, 1.0, if change.is_paused { 0.0 } else { tick_seconds })
       drawn = camera.pixel_of(dog.at.meters())

@@ -47,11 +47,7 @@ fn Pasture.film(edit self, ticks: Int) -> List<Shot> {
   var shots = List<Shot>()
   for _ in 0..ticks {
     @ticks += 1
-    for name in Name.all {
-      post = @given.posts.of(name)
-      @dogs.of(name).step(post.at, is_holding: post.is_held)
-    }
-
+    for name in Name.all { @dogs.of(name).step(@given.posts.of(name)) }
     @flock.step(@moor, @dogs, F64(@ticks) * tick_seconds)
     @looks.step(@flock.sheep, @moor.walls, @dogs)
     last = @flock.sheep.size - 1

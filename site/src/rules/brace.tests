@@ -1,6 +1,6 @@
 // How sheep behave with two dogs on the moor.
 import ./dawn
-import ./dog { Dog }
+import ./dog { Dog, Post }
 import ./farms { Farm }
 import ./flock { Flock }
 import ./mind { Fear }
@@ -13,7 +13,7 @@ import ./walls
 
 fn standing_at(place: Point) -> Dog {
   var dog = barking_at(place)
-  while dog.stance != :walking { dog.step(place) }
+  while dog.stance != :walking { dog.step(Post { at: place }) }
   dog
 }
 
@@ -109,7 +109,7 @@ test "a flock that minds just one dog takes its recorded steps, whichever dog th
   dogs.of(name) = Dog(at(187.0, 108.0))
   for tick in 0..10 * ticks_per_second {
     if tick % 50 == 0 { dogs.of(name).bark() }
-    dogs.of(name).step(at(60.0 + F64(tick), 150.0))
+    dogs.of(name).step(Post { at: at(60.0 + F64(tick), 150.0) })
     flock.step(moor, dogs, F64(tick) * tick_seconds)
   }
 

@@ -89,8 +89,7 @@ pub fn Day.step(edit self, posts: Brace<Post>) {
   claim promises.lambs_follow_their_mothers(before, @flock.sheep, @moor, @seconds())
 
   @ticks += 1
-  @dogs.cap.step(posts.cap.at, is_holding: posts.cap.is_held)
-  @dogs.tweed.step(posts.tweed.at, is_holding: posts.tweed.is_held)
+  for name in Name.all { @dogs.of(name).step(posts.of(name)) }
   @flock.step(@moor, @dogs, @seconds())
   for k, sheep in @flock.sheep {
     // No sheep wipes out an earlier one's print.

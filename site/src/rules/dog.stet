@@ -42,16 +42,16 @@ pub fn Dog.bark(edit self) {
   (@stance, @bark_ticks_left, @still_ticks) = (:barking, bark_ticks, 0)
 }
 
-pub fn Dog.step(edit self, goal: Point, is_holding: Bool = false) {
-  claim if is_holding and old @stance != :lying { @stance != :lying }
+pub fn Dog.step(edit self, post: Post) {
+  claim if post.is_held and old @stance != :lying { @stance != :lying }
 
-  way = @at.to(goal)
+  way = @at.to(post.at)
   wanted = way.normalize_or_zero() * min(way.length() * 4.0, top_speed)
   @velocity = @velocity.mix(wanted, 0.5)
   (@was_at, @at) = (@at, Point.near(@at.meters() + @velocity * tick_seconds))
   @heading = (@heading + @velocity * 0.12).normalize() else @heading
 
-  stays_up = is_holding and @stance != :lying
+  stays_up = post.is_held and @stance != :lying
   @still_ticks = if stays_up or @velocity.length() > 1.0 {
     0
   } else {
@@ -65,7 +65,7 @@ pub fn Dog.step(edit self, goal: Point, is_holding: Bool = false) {
 // What a tick makes of him. He goes by his own post, and by nothing else.
 pub spec fn Dog.after_tick(self, post: Post) -> Dog {
   var dog = self
-  dog.step(post.at, is_holding: post.is_held)
+  dog.step(post)
   dog
 }
 

@@ -1,7 +1,7 @@
 import ./point { at }
 
 fn send(edit dog: Dog, goal: Point, seconds: u8) {
-  for _ in 0..Int(seconds) * ticks_per_second { dog.step(goal) }
+  for _ in 0..Int(seconds) * ticks_per_second { dog.step(Post { at: goal }) }
 }
 
 test "the dog runs to where he's sent, stands a moment and lies down" {
@@ -18,7 +18,7 @@ test "the dog runs to where he's sent, stands a moment and lies down" {
 test "a bark gets the dog up, and is soon over" {
   var dog = Dog(at(100.0, 100.0))
   dog.bark()
-  dog.step(at(100.0, 100.0))
+  dog.step(Post { at: at(100.0, 100.0) })
   expect dog.stance == :barking
   send(edit dog, at(100.0, 100.0), 1)
   expect dog.stance == :walking

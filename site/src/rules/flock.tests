@@ -1,5 +1,6 @@
 import vectors { vec2 }
 import ./dawn
+import ./dog { Post }
 import ./layout
 import ./mind
 import ./pace { tick_seconds, ticks_per_second }
@@ -35,7 +36,7 @@ fn leave_alone(edit flock: Flock, moor: Moor, seconds: u16) {
 fn circle(edit flock: Flock, moor: Moor) {
   var dog = Dog(at(274.0, 80.0))
   for tick in 0..6 * ticks_per_second {
-    dog.step(Point.near(vec2(250.0, 80.0) + direction(F64(tick) * 0.11) * 28.0))
+    dog.step(Post { at: Point.near(vec2(250.0, 80.0) + direction(F64(tick) * 0.11) * 28.0) })
     flock.step(moor, alone(dog), F64(tick) * tick_seconds)
   }
 }
@@ -151,7 +152,7 @@ test "lambs find their mothers in a driven crowd, and keep up as they run" {
   expect lamb_gaps(flock).count(gap => gap > 15.0) >= 15
   for tick in 0..10 * ticks_per_second {
     dog.bark()
-    dog.step(Point.near(middle_of(flock) - way * 18.0))
+    dog.step(Post { at: Point.near(middle_of(flock) - way * 18.0) })
     flock.step(moor, alone(dog), F64(tick) * tick_seconds)
 
     // At this pace a lamb trails by five meters, and one that's still pushing through by more.
@@ -205,7 +206,7 @@ test "sheep on the hill and in their own pens take their recorded steps" {
   var flock = dawn.scatter(moor, 1), dog = Dog(at(187.0, 108.0)), sum = 0
   for tick in 0..60 * ticks_per_second {
     turn = tick / 100
-    dog.step(at(F64(30 + turn * 137 % 340), F64(25 + turn * 59 % 175)))
+    dog.step(Post { at: at(F64(30 + turn * 137 % 340), F64(25 + turn * 59 % 175)) })
     flock.step(moor, alone(dog), F64(tick) * tick_seconds)
     for edit one in flock.sheep {
       if pens.pen_at(one.body.at) is some(pen) and pen != one.birth.farm {

@@ -73,12 +73,12 @@ fn hundred_at_gate(farm: Farm) -> Flock {
 
 test "a dog who's left on his feet behind a flock pens it, and one who's left lying doesn't" {
   (farm, is_on_his_feet, moor) = (each(Farm.all), each(true, false), Moor())
-  post = pens.outside_gate(farm, 40.0)
-  var flock = hundred_at_gate(farm), left = Dog(post)
+  post = Post { at: pens.outside_gate(farm, 40.0), is_held: true }
+  var flock = hundred_at_gate(farm), left = Dog(post.at)
   if is_on_his_feet { left.bark() }
-  for _ in 0..5 * ticks_per_second { left.step(post, is_holding: true) }
+  for _ in 0..5 * ticks_per_second { left.step(post) }
   for tick in 0..20 * ticks_per_second {
-    left.step(post, is_holding: true)
+    left.step(post)
     flock.step(moor, Brace { cap: far_dog(), tweed: left }, F64(tick) * tick_seconds)
   }
 

@@ -1,6 +1,6 @@
 import vectors { vec2 }
 import ./body { Body }
-import ./dog { Dog }
+import ./dog { Dog, Post }
 import ./flock { Flock }
 import ./moor { Moor }
 import ./pace { tick_seconds, ticks_per_second }
@@ -46,7 +46,7 @@ test "all who are inside the wall of a full pen count as in it, while the dog ba
   for tick in 0..12 * ticks_per_second {
     lap = tick / (3 * ticks_per_second)
     dog.bark()
-    dog.step(around(farm, F64(lap) * 2.4, F64(lap % 3) * 9.0))
+    dog.step(Post { at: around(farm, F64(lap) * 2.4, F64(lap % 3) * 9.0) })
     flock.step(moor, alone(dog), F64(tick) * tick_seconds)
 
     walled_in = flock.sheep.filter(one => is_walled_in(farm, moor, one.body.at))
