@@ -97,56 +97,61 @@ fn press_apart(bodies: [Body], sight: Sight, edit presses: [Press], one: Size, o
   presses[other].add(away, -shove, -elbow)
 }
 
-// Those on the hill are one flock, and those in each pen are another, or they'd draw each other
-// through the gate.
 fn feel_flock(bodies: [Body], is_frightened: [Bool], sight: Sight, edit company: [Company]) {
+  for herd in herds_of(bodies, is_frightened, sight) {
+    groups = herd.groups(bodies)
+    for k in herd.members {
+      if not is_frightened[k] { continue }
+      nearby = herd.bunch_around(bodies[k].at, groups, sight)
+
+      // She counts herself, unless she's been put right on top of a wall.
+      if nearby.weight == 0.0 { continue }
+      company[k].to_middle = nearby.middle() - bodies[k].at.meters()
+      company[k].flow = nearby.flow()
+    }
+  }
+}
+
+// The numbers of some sheep who heed each other. If `all_see_all`, no wall is between any two.
+data Herd { members: List<Size>, all_see_all: Bool = false }
+
+// Those on the hill are one herd, and those in each pen are another, or they'd draw each other
+// through the gate. A pen where all are calm is left out.
+fn herds_of(bodies: [Body], is_frightened: [Bool], sight: Sight) -> List<Herd> {
   var on_hill = List<Size>(), in_pens = Farm.all.map(_ => List<Size>())
   for k, body in bodies {
     if pens.pen_at(body.at) is some(farm) { in_pens[Int(farm)].push(k) } else { on_hill.push(k) }
   }
 
-  draw_together(on_hill, false, bodies, is_frightened, sight, edit company)
-  for in_pen in in_pens {
-    if not in_pen.any(k => is_frightened[k]) { continue }
+  var herds: List<Herd> = [Herd { members: on_hill }]
+  for members in take in_pens {
+    if not members.any(k => is_frightened[k]) { continue }
 
     // In a crush against the wall, it would be slow for each to look at each of her neighbors.
-    all_see_all = walls.are_all_in_sight(sight.walls, in_pen.map(k => bodies[k].at))
-    draw_together(in_pen, all_see_all, bodies, is_frightened, sight, edit company)
+    all_see_all = walls.are_all_in_sight(sight.walls, members.map(k => bodies[k].at))
+    herds.push(Herd { members, all_see_all })
   }
+
+  herds
 }
 
-// `flock` has the numbers of the sheep who heed each other.
-fn draw_together(
-  flock: [Size],
-  all_see_all: Bool,
-  bodies: [Body],
-  is_frightened: [Bool],
-  sight: Sight,
-  edit company: [Company],
-) {
+// Its members in each of the coarse cells.
+fn Herd.groups(self, bodies: [Body]) -> List<Group?> {
   var groups = List<Group?>.filled(coarse.count(), none)
-  for k in flock {
+  for k in @members {
     body = bodies[k]
     cell = coarse.index_of(body.at)
     if edit groups[cell] is some(group) { group.add(body) } else { groups[cell] = Group(body) }
   }
 
-  for k in flock {
-    if not is_frightened[k] { continue }
-    nearby = bunch_around(groups, sight, all_see_all, bodies[k].at)
-
-    // She counts herself, unless she's been put right on top of a wall.
-    if nearby.weight == 0.0 { continue }
-    company[k].to_middle = nearby.middle() - bodies[k].at.meters()
-    company[k].flow = nearby.flow()
-  }
+  groups
 }
 
-fn bunch_around(groups: [Group?], sight: Sight, all_see_all: Bool, place: Point) -> Bunch {
+fn Herd.bunch_around(self, place: Point, groups: [Group?], sight: Sight) -> Bunch {
   var nearby = Bunch {}
   coarse.each_around(place, cell => {
     group = groups[cell] else return
-    seen = if all_see_all { group.whole } else { group.seen_from(place, sight) }
+    seen = if @all_see_all { group.whole } else { group.seen_from(place, sight) }
     if seen.weight == 0.0 { return }
     distance = (seen.middle() - place.meters()).length()
     nearby.add(seen, max(1.0 - (distance / flock_reach).powi(2), 0.0))

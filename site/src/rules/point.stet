@@ -32,8 +32,8 @@ pub fn Point.meters(self) -> Vector { vec2(F64(@x), F64(@y)) / F64(millimeters_p
 pub fn Point.to(self, there: Point) -> Vector { there.meters() - @meters() }
 
 pub fn Point.is_within(self, meters: u8, other: Point) -> Bool {
-  (across, down, reach) = (other.x - @x, other.y - @y, Int(meters) * millimeters_per_meter)
-  across * across + down * down <= reach * reach
+  reach = Int(meters) * millimeters_per_meter
+  @square_to(other) <= reach * reach
 }
 
 // The square of the distance, in millimeters, which is exact.

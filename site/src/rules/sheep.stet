@@ -19,6 +19,10 @@ const longest_unrest = 35 * ticks_per_second
 // and is none for a ewe. `quirk` runs from 0.0 to 1.0, and makes her a little unlike the rest.
 pub data Birth { farm: Farm, patch: Point, mother: Size? = none, quirk: F64 = 0.5 }
 
+// An angle of her own, in radians, which she faces at dawn and her wandering starts from. It winds
+// round over a hundred times, so sheep whose quirks are alike still point different ways.
+pub fn Birth.whim_angle(self) -> F64 { @quirk * 700.0 }
+
 pub data Sheep {
   birth: Birth,
   body: Body,
@@ -29,7 +33,7 @@ pub data Sheep {
 
 pub fn Sheep.new(birth: Birth, at: Point) -> Sheep {
   body = Body(at, if birth.mother is none { 0.95 } else { 0.6 })
-  Sheep { birth, body: Body { ..body, heading: direction(birth.quirk * 700.0) } }
+  Sheep { birth, body: Body { ..body, heading: direction(birth.whim_angle()) } }
 }
 
 pub fn Sheep.is_lamb(self) -> Bool { @birth.mother is not none }

@@ -18,6 +18,10 @@ const amble = 1.7
 // A crowd takes no more than this share of her pace from a stranger who's leaving a pen.
 const worst_setback = 0.5
 
+// A grazing sheep wants no pace at all, so a share is taken of a tenth of a meter a second at
+// least.
+const least_pace_squared = 0.01
+
 pub fn wanted_velocity(sheep: Sheep, moor: Moor, company: Company, seconds: F64) -> Vector {
   match sheep.intent {
     :follow_mother(mother) => following(sheep, mother)
@@ -45,14 +49,20 @@ pub fn jostling(sheep: Sheep, company: Company, wanted: Vector) -> Vector {
 // A full pen has no room to step round anyone, and could push back as hard as she walks. So a
 // stranger shoulders through. The others can turn her aside or slow her, but they can't stop her.
 fn shouldering(here: Point, push: Vector, wanted: Vector) -> Vector {
-  setback = -push.dot(wanted) / max(wanted.length_squared(), 0.01)
+  setback = -share_of(wanted, push)
   if setback <= worst_setback or pens.pen_at(here) is none { return push }
   push + wanted * (setback - worst_setback)
 }
 
 fn sidestep(velocity: Vector, wanted: Vector) -> Vector {
-  headway = velocity.dot(wanted) / max(wanted.length_squared(), 0.01)
+  headway = share_of(wanted, velocity)
   wanted.perpendicular() * (1.0 - headway * 1.5).clamp(0.0, 1.0)
+}
+
+// How much of the velocity that she wants another one makes up: 1.0 if it's all of it, and less
+// than 0.0 if it's against her.
+fn share_of(wanted: Vector, velocity: Vector) -> F64 {
+  velocity.dot(wanted) / max(wanted.length_squared(), least_pace_squared)
 }
 
 fn following(lamb: Sheep, mother: Point) -> Vector {
@@ -96,7 +106,7 @@ fn settling(sheep: Sheep) -> Vector {
 
 fn homing(sheep: Sheep, moor: Moor, seconds: F64) -> Vector {
   (birth, here) = (sheep.birth, sheep.body.at)
-  whim = direction(birth.quirk * 700.0 + seconds * (birth.quirk - 0.5) * 0.5)
+  whim = direction(birth.whim_angle() + seconds * (birth.quirk - 0.5) * 0.5)
   way = if here.is_within(slope_radius, birth.farm.summit) {
     at_most((here.to(birth.patch) + whim * 4.0) * 0.12, 1.0)
   } else {

@@ -31,7 +31,9 @@ pub fn dog_watched_by(one: Sheep, stone: [Wall], dogs: Brace<Dog>) -> Name? {
       result == (if is_nearer(dogs.tweed.at, dogs.cap.at, one.body.at) { Name.tweed } else { :cap })
   }
 
-  // No sheep stares as she walks or runs, and none gives away a dog whom a wall hides.
+  // No sheep stares as she walks or runs, and none gives away a dog whom a wall hides. The claim
+  // above covers these, but by way of `could_watch`. They're kept since a slip there can't reach
+  // them.
   claim if one.is_frightened() or one.body.velocity.length() >= 0.3 { result is none }
   claim if result is some(name) { not stand_between(stone, one.body.at, dogs.of(name).at) }
 
