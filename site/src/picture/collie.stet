@@ -17,8 +17,16 @@ const halo = srgb(0xfff3d0)
 // The worked dog has a ring round him. This is its radius, as a multiple of his size.
 const ring_radius = 2.3
 
-// `leap` is how far he is off the ground, and `swing` and `wag` run from -1.0 to 1.0. A tan coat
-// would be lost in bracken or by moonlight, so it has a dark `outline`, in pixels, and some `glow`.
+// A tan coat would be lost in bracken or by moonlight, so it has a dark `outline`, in pixels, and
+// glows more by night.
+data Coat { color: Rgb, outline: F32 = 0, night_glow: F32 = 0 }
+
+table coat_of(name: Name) -> Coat {
+  :cap   => Coat { color: soot }
+  :tweed => Coat { color: tan, outline: 1, night_glow: 0.35 }
+}
+
+// `leap` is how far he is off the ground, and `swing` and `wag` run from -1.0 to 1.0.
 pub data Collie {
   at: Vec2,
   heading: Vec2,
@@ -34,6 +42,7 @@ pub data Collie {
 
 // He's drawn larger than life, and more so from far off, so that he's easy to find.
 pub fn Collie.of(name: Name, dog: Dog, stone: [Wall], progress: F64, light: Light) -> Collie {
+  coat = coat_of(name)
   leap = smoothstep(4, 0.5, F32(walls.clearance(stone, dog.at, 4.0)))
   Collie {
     at: dog.drawn_at(progress).to_f32(),
@@ -43,9 +52,9 @@ pub fn Collie.of(name: Name, dog: Dog, stone: [Wall], progress: F64, light: Ligh
     swing: sin(light.sky.time * 24) * saturate(F32(dog.velocity.length()) * 0.15),
     wag: sin(light.sky.time * 7),
     is_lying: dog.stance == :lying,
-    coat: if name == :cap { soot } else { tan },
-    outline: if name == :cap { 0 } else { 1 },
-    glow: if name == :cap { 0.2 } else { 0.2 + light.sky.night * 0.35 },
+    coat: coat.color,
+    outline: coat.outline,
+    glow: 0.2 + light.sky.night * coat.night_glow,
   }
 }
 

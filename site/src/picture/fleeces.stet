@@ -37,7 +37,8 @@ pub fn Fleece.of(sheep: Sheep, look: Look?, progress: F64, time: F32) -> Fleece 
   swing: F32 = if moving == 0 { 0 } else { sin(F32(body.walked) * 3.2) * moving }
   lift = F32(look?.attention_at(progress) else 0.0)
 
-  // A grazing sheep sweeps her head from side to side, and a running lamb bounces.
+  // A grazing sheep sweeps her head from side to side, and a running lamb bounces. With her head
+  // right up the sweep comes to nothing, and it's slow to work out for a whole pen who are staring.
   gaze = if lift == 1 {
     straight_ahead
   } else {

@@ -1,9 +1,9 @@
-// Each farm's marks on the ground, in its dye: contours on its slopes, and a ring round its pen
+// Each farm's marks on the ground, in its colors: contours on its slopes, and a ring round its pen
 // that fills as its sheep come in.
 import gpu
 import graphics { RenderPass }
 import math { pi }
-import shading { Quad, Rgb, Rgba, Vec2, direction, fract, mix, smoothstep, srgb, step }
+import shading { Quad, Rgb, Rgba, Vec2, direction, fract, mix, smoothstep, step }
 import ../rules/farms { Farm }
 import ../rules/pens { gate_spread, wall_radius }
 import ../rules/steering { slope_radius }
@@ -16,27 +16,16 @@ import ./terrain { Terrain }
 const contour_meters = 2.5
 const ring_radius = wall_radius + 2.2
 
-// The purple dye is too like the heather that it would be drawn on.
-const lilac = srgb(0xf5a8ff)
-
-// The red and blue dyes are no brighter than the ground, so a thin line of either is lost in it.
-table contour_of(farm: Farm) -> Rgba {
-  :red    => srgb(0xff9280).with_alpha(0.95)
-  :blue   => srgb(0x80c4ff).with_alpha(0.65)
-  :purple => lilac.with_alpha(0.4)
-  else    => dyes.of(farm).with_alpha(0.4)
-}
-
 // `gathered` is the share of its sheep that are in its pen.
-pub data Holding { summit: Vec2, pen: Vec2, gate: Vec2, dye: Rgb, contour: Rgba, gathered: F32 }
+pub data Holding { summit: Vec2, pen: Vec2, gate: Vec2, ring: Rgb, contour: Rgba, gathered: F32 }
 
 pub fn Holding.of(farm: Farm, count: Count) -> Holding {
   Holding {
     summit: farm.summit.meters().to_f32(),
     pen: farm.pen.meters().to_f32(),
     gate: direction(F32(farm.gate_angle)),
-    dye: if farm == :purple { lilac } else { dyes.of(farm) },
-    contour: contour_of(farm),
+    ring: dyes.ring_of(farm),
+    contour: dyes.contour_of(farm),
     gathered: F32(count.penned) / F32(count.total()),
   }
 }
@@ -71,7 +60,7 @@ fn Holding.ring_at(self, place: Vec2, light: Light) -> Rgba {
   along = spot.y.abs().atan2(spot.x) / F32(pi - gate_spread)
   half_width = if along < @gathered { 0.8 } else { light.pixel * 0.6 }
   band = light.coverage((spot.length() - F32(ring_radius)).abs() - half_width)
-  lit(@dye, light).with_alpha(band * step(along, 1) * 0.92)
+  lit(@ring, light).with_alpha(band * step(along, 1) * 0.92)
 }
 
 fn lit(color: Rgb, light: Light) -> Rgb { color * mix(0.9, 0.4, light.sky.night) }

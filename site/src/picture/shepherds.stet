@@ -9,7 +9,7 @@ import ./light { Light }
 import ./shadows { Caster }
 import ./shapes { Paint, oval, stroke }
 
-const tweed = srgb(0xc9b68c)
+const hat_cloth = srgb(0xc9b68c)
 const hazel = srgb(0xead9b0)
 const skin = srgb(0xe0a984)
 
@@ -33,7 +33,7 @@ pub fn draw(edit pass: RenderPass, shepherds: gpu.Buffer<Shepherd>, light: Light
   )
 }
 
-// From above there's a crook, an arm, a pair of shoulders and a flat cap.
+// From above there's a crook, an arm, a pair of shoulders and a flat hat.
 fn Shepherd.color_at(self, place: Vec2, light: Light) -> Rgba {
   spot = shapes.facing(place - @at, @heading)
   hand = vec2(1.2, 1.4)
@@ -43,7 +43,7 @@ fn Shepherd.color_at(self, place: Vec2, light: Light) -> Rgba {
   paint.add(oval(spot - hand, vec2(0.28, 0.28)), skin)
   paint.add(stroke(spot, vec2(0, 1.1), hand - vec2(0.4, 0), 0.36), @coat * 0.8)
   paint.add(oval(spot, vec2(0.9, 1.6)), @coat)
-  paint.add(oval(spot - vec2(0.65, 0), vec2(0.45, 0.48)), tweed * 0.6)
-  paint.add(oval(spot - vec2(0.2, 0), vec2(0.62, 0.58)), tweed)
+  paint.add(oval(spot - vec2(0.65, 0), vec2(0.45, 0.48)), hat_cloth * 0.6)
+  paint.add(oval(spot - vec2(0.2, 0), vec2(0.62, 0.58)), hat_cloth)
   paint.lit_by(light.on(place, (@at - place) * 0.3) * 0.6 + light.sky.haze() * 0.4)
 }
