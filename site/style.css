@@ -96,23 +96,44 @@ canvas { position: absolute; width: 100%; height: 100%; touch-action: none; curs
 .scoreboard li .rest { font-size: 0.85em; }
 .scoreboard .swap { flex: none; width: 7.2em; padding-inline: 0; touch-action: none; }
 .scoreboard em { font-style: normal; color: #f0c987; }
-.dye { display: inline-block; width: 0.8em; height: 0.8em; margin-right: 0.4em; border-radius: 50%; }
 
-.reckoning { width: 38rem; }
+.dye {
+  display: inline-block;
+  width: 0.8em;
+  height: 0.8em;
+  margin-right: 0.4em;
+  border-radius: 50%;
+}
+
+/* The count's margins and figures shrink on a narrow phone, so that all five columns fit. */
+.reckoning { width: 38rem; padding: min(1.5rem, 4vw); }
 .reckoning h2 { font: italic 1.6rem Georgia, serif; color: #f0c987; }
 .reckoning :is(th, td) { padding-inline: min(0.3rem, 1.3vw); white-space: normal; }
+.reckoning th { font-size: min(0.875em, 3.8vw); }
+.reckoning td { font-size: min(1em, 4.2vw); }
 .row-title { white-space: nowrap; }
 
-/* These shrink on a narrow phone, so that all five columns fit. */
-.reckoning, .confirm { padding: min(1.5rem, 4vw); }
-.reckoning td { font-size: min(1em, 4.2vw); }
-.reckoning th { font-size: min(0.875em, 3.8vw); }
-
-/* "Start a new day" keeps right of the window's middle and "Start again" keeps left of it, with more
-   than a fingertip between them. So taps in one place can't press both, however the count is scrolled. */
-.reckoning .row, .confirm-buttons { flex-wrap: nowrap; align-items: stretch; justify-content: space-between; }
+/* The question about a new day has the same margins, and its answer that agrees is on the left. */
+.confirm { padding: min(1.5rem, 4vw); }
 .confirm-buttons { flex-direction: row-reverse; }
-:is(.reckoning .row, .confirm-buttons) button { flex: 0 1 auto; padding-inline: 0.6em; line-height: 1.15; white-space: normal; overflow-wrap: anywhere; }
+
+/* "Start a new day" keeps right of the window's middle and "Start again" keeps left of it, with
+   more than a fingertip between them. So taps in one place can't press both, however the count is
+   scrolled. A button's words wrap before its row does. */
+.reckoning .row, .confirm-buttons {
+  flex-wrap: nowrap;
+  align-items: stretch;
+  justify-content: space-between;
+}
+
+:is(.reckoning .row, .confirm-buttons) button {
+  flex: 0 1 auto;
+  padding-inline: 0.6em;
+  line-height: 1.15;
+  white-space: normal;
+  overflow-wrap: anywhere;
+}
+
 .reckoning .new-day, .confirm-buttons .danger { max-width: calc(50% - 24px); }
 
 /* The dog can be sent to the ground under a toast. */
@@ -133,7 +154,14 @@ dialog .toasts { --toasts-inset: auto 1rem 1rem auto; }
   .scoreboard { padding: 0 0.5rem; }
   .scoreboard h1 { font-size: 1rem; }
   .scoreboard li { padding: 0 0.3rem; }
-  .scoreboard .swap { width: 3.9em; padding: 0 0.2em; line-height: 1.1; white-space: normal; word-spacing: 2em; }
+
+  .scoreboard .swap {
+    width: 3.9em;
+    padding: 0 0.2em;
+    line-height: 1.1;
+    white-space: normal;
+    word-spacing: 2em;
+  }
 }
 
 /* A narrow screen shows only each farm's name and how many are penned, with its color down the side. */
@@ -143,7 +171,22 @@ dialog .toasts { --toasts-inset: auto 1rem 1rem auto; }
   .scoreboard h1 { font-size: min(1.2rem, 5vw); }
   .scoreboard hgroup > * { overflow: hidden; text-overflow: ellipsis; }
   .scoreboard ul { flex-basis: 100%; order: 1; }
-  .scoreboard li { position: relative; padding: 0 0 0 0.6em; border: none; font-size: min(0.8rem, 2.8vw); line-height: 1.3; }
-  .scoreboard .dye { position: absolute; left: 0; width: 0.35em; height: 100%; border-radius: 0.2em; }
+
+  .scoreboard li {
+    position: relative;
+    padding: 0 0 0 0.6em;
+    border: none;
+    font-size: min(0.8rem, 2.8vw);
+    line-height: 1.3;
+  }
+
+  .scoreboard .dye {
+    position: absolute;
+    left: 0;
+    width: 0.35em;
+    height: 100%;
+    border-radius: 0.2em;
+  }
+
   .scoreboard .rest { position: absolute; clip-path: inset(50%); width: 1px; overflow: hidden; }
 }
